@@ -1,0 +1,96 @@
+// The patch of sea, seen from the side: a grid of cells in three layers.
+
+pub const width = 15
+pub const height = 9
+pub const cell_count = width * height
+const rows_per_layer = 3
+
+pub type Column = Int where 0 <= it < width
+pub type Row = Int where 0 <= it < height  // Row 0 is the shallowest.
+pub data Cell { column: Column, row: Row }
+
+// `nourishment` is the energy in one mouthful of plankton, and `blooms` is how many grow each
+// night.
+pub table Layer | nourishment: Int | blooms: Int {
+  twilight      | 3                | 4
+  midnight      | 2                | 4
+  abyss         | 1                | 3
+}
+
+pub table Bearing | phrase: Str {
+  above           | "above you"
+  above_right     | "above you, to the right"
+  right           | "to your right"
+  below_right     | "below you, to the right"
+  below           | "below you"
+  below_left      | "below you, to the left"
+  left            | "to your left"
+  above_left      | "above you, to the left"
+}
+
+// Every cell, in the order of `Cell.index`.
+pub const cells: List<Cell> =
+  List.filled_by(cell_count, index => Cell { column: index % width, row: index / width })
+
+pub fn cell_at(column: Int, row: Int) -> Cell? {
+  Cell { column: try Column.of(column), row: try Row.of(row) }
+}
+
+pub fn Cell.index(self) -> Int { @row * width + @column }
+
+pub fn Cell.layer(self) -> Layer {
+  if @row < rows_per_layer {
+    :twilight
+  } else if @row < 2 * rows_per_layer {
+    :midnight
+  } else {
+    :abyss
+  }
+}
+
+// Counts the steps up, down, left and right that lead to the other cell.
+pub fn Cell.distance(self, other: Cell) -> Int {
+  claim (result == 0) == (self == other)
+
+  (@column - other.column).abs() + (@row - other.row).abs()
+}
+
+// The distance as a wake travels it. Each boundary between layers muffles it by one more cell.
+pub fn Cell.muffled_distance(self, other: Cell) -> Int {
+  claim result >= @distance(other)
+
+  @distance(other) + (Int(@layer()) - Int(other.layer())).abs()
+}
+
+// The cells that are at most `radius` steps away, including this one.
+pub fn Cell.within(self, radius: Int) -> List<Cell> {
+  cells.filter(cell => @distance(cell) <= radius)
+}
+
+pub fn Cell.bearing(self, other: Cell) -> Bearing {
+  across = other.column - @column
+  down = other.row - @row
+  if across.abs() > 2 * down.abs() {
+    return if across > 0 { :right } else { :left }
+  }
+
+  if down.abs() > 2 * across.abs() {
+    return if down > 0 { :below } else { :above }
+  }
+
+  if down > 0 {
+    return if across > 0 { :below_right } else { :below_left }
+  }
+
+  if across > 0 { :above_right } else { :above_left }
+}
+
+pub fn column_name(column: Column) -> Text { "{Char(u8(Int('a') + column))}" }
+
+// A name such as "c4", for the third column and the fourth row.
+pub fn Cell.name(self) -> Text { "{column_name(@column)}{@row + 1}" }
+
+pub fn parse_cell(name: Str) -> Cell? {
+  [letter, digit] = name.bytes else return none
+  cell_at(Int(letter) - Int('a'), Int(digit) - Int('1'))
+}
