@@ -1,3 +1,25 @@
+import ./creatures { Action, Body, Trio, trio }
 import ./sea { Cell }
+import ./world { World }
 
 pub fn at(name: Str) -> Cell { sea.parse_cell(name) else panic("not the name of a cell") }
+
+pub fn to(name: Str) -> Action { :move(at(name)) }
+
+// A sea at dusk, with the creatures in these cells and no plankton.
+pub fn staged(jellyfish: Str, hunter: Str, squid: Str) -> World {
+  places = Trio { jellyfish: at(jellyfish), hunter: at(hunter), squid: at(squid) }
+  World {
+    bodies: trio(role => Body { place: places.of(role), energy: role.first_energy }),
+    plankton: [0; sea.cell_count],
+  }
+}
+
+// One turn's actions. Whoever isn't named rests.
+pub fn acts(
+  jellyfish: Action = :rest,
+  hunter: Action = :rest,
+  squid: Action = :rest,
+) -> Trio<Action> {
+  Trio { jellyfish, hunter, squid }
+}
