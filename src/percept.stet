@@ -1,7 +1,7 @@
 // What a creature can learn in a turn, and how far each sense reaches. This is common knowledge:
 // the creatures use it to work out what a sensation, or the lack of one, means.
 import ./creatures { Bites, Footing, Role, Trio, Wake }
-import ./sea { Bearing, Cell }
+import ./sea { Bearing, Cell, Turn }
 
 pub const light_radius = 3
 pub const touch_radius = 1
@@ -12,7 +12,7 @@ pub type Contact = nothing | toward(Bearing) | at(Cell)
 
 // One creature's whole experience of one turn.
 pub data Percept {
-  turn: Int,
+  turn: Turn,
   footing: Footing,
   contacts: Trio<Contact>,
   felt_ripple: Bool,  // Only the jellyfish feels ripples, which tell it neither who nor where.

@@ -4,7 +4,9 @@ pub const width = 15
 pub const height = 9
 pub const cell_count = width * height
 const rows_per_layer = 3
+pub const dawn = 40  // The number of turns in a night.
 
+pub type Turn = Int where 0 <= it <= dawn
 pub type Column = Int where 0 <= it < width
 pub type Row = Int where 0 <= it < height  // Row 0 is the shallowest.
 pub data Cell { column: Column, row: Row }

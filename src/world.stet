@@ -1,14 +1,12 @@
 // The true state of the sea, and the rules that take it from one turn to the next.
 import random
 import ./creatures { Action, Bites, Body, Footing, Role, Trio, Wake, fatal_bites, trio }
-import ./sea { Cell, Layer }
+import ./sea { Cell, Layer, Turn, dawn }
 
-pub const dawn = 40  // The number of turns in a night.
 pub const reach = 1  // How far the hunter's teeth and the squid's arms reach.
 const mouthfuls_per_bloom = 2
 const least_starting_distance = 6
 
-pub type Turn = Int where 0 <= it <= dawn
 pub type Mouthfuls = Int where 0 <= it <= mouthfuls_per_bloom
 pub type Plankton = [Mouthfuls; sea.cell_count]  // By `Cell.index`.
 

@@ -1,0 +1,96 @@
+// The squid's trust in alarms, which it learns from its own percepts alone.
+import ./percept { Percept, light_radius, touch_radius }
+import ./sea { Cell, Turn }
+
+pub const highest = 5
+const first_level = 4
+const cells_per_level = 3
+const turns_to_check = 5  // After this, there's no telling what an alarm was about.
+
+pub type Level = Int where 0 <= it <= highest
+
+pub table Verdict | change: Int {
+  borne_out       | 1   // The squid came near, and found the hunter.
+  too_late        | 0   // It reached the spot, and the hunter that the light had shown was gone.
+  false_alarm     | -2  // It reached the spot, and neither the light nor its senses found a hunter.
+  unobserved      | 0   // It didn't get there in time.
+}
+
+pub data Alarm { turn: Turn, site: Cell, showed_hunter: Bool, verdict: Verdict? = none }
+
+pub type Trust { pub readonly level: Level, pub readonly alarms: List<Alarm> = [] }
+
+pub fn Trust.new(level: Level = first_level) -> Trust { Trust { level } }
+
+// How far the squid will swim for an alarm.
+pub fn Trust.range(self) -> Int { @level * cells_per_level }
+
+// The alarms that the squid is willing to answer from this place, oldest first.
+pub fn Trust.calls(self, place: Cell) -> List<Alarm> {
+  claim if @level == 0 { result.is_empty() }
+  claim every alarm in result { place.distance(alarm.site) <= 3 * @level }
+
+  @alarms.filter(
+    alarm => alarm.verdict is none and @level > 0 and place.distance(alarm.site) <= @range()
+  )
+}
+
+fn finds_hunter(seen: Percept, site: Cell) -> Bool {
+  match seen.contacts.hunter {
+    :nothing => false
+    :toward(_) => true
+    :at(cell) => site.distance(cell) <= light_radius + touch_radius
+  }
+}
+
+// Returns none while the outcome is still open.
+fn judge(alarm: Alarm, seen: Percept) -> Verdict? {
+  if seen.turn - alarm.turn > turns_to_check { return :unobserved }
+  distance = seen.place().distance(alarm.site)
+  if distance <= light_radius and finds_hunter(seen, alarm.site) { return :borne_out }
+  if distance > touch_radius { return none }
+  if alarm.showed_hunter { :too_late } else { :false_alarm }
+}
+
+fn new_alarms(seen: Percept) -> List<Alarm> {
+  site = seen.flash else return []
+  showed_hunter = seen.contacts.hunter is :at(cell) and site.distance(cell) <= light_radius
+  [Alarm { turn: seen.turn, site, showed_hunter }]
+}
+
+// The alarm is recent and not yet judged, and the squid is within this distance of it.
+spec fn is_attended(alarm: Alarm, seen: Percept, distance: Int) -> Bool {
+  alarm.verdict is none
+    and seen.turn - alarm.turn <= 5
+    and seen.place().distance(alarm.site) <= distance
+}
+
+pub fn Trust.learn(edit self, seen: Percept) {
+  // Trust rises only if the squid is at the scene of an alarm, and finds the hunter.
+  claim if @level > old @level {
+    seen.contacts.hunter != :nothing
+      and (old @alarms + new_alarms(seen)).any(alarm => is_attended(alarm, seen, 3))
+  }
+
+  // It falls only if the squid has gone to the very spot of a flash that showed no hunter.
+  claim if @level < old @level {
+    (old @alarms + new_alarms(seen)).any(
+      alarm => is_attended(alarm, seen, 1) and not alarm.showed_hunter
+    )
+  }
+
+  // And then it does fall, if there's no sign of the hunter and any trust is left.
+  claim if old @level > 0
+      and seen.contacts.hunter == :nothing
+      and (old @alarms + new_alarms(seen)).any(
+        alarm => is_attended(alarm, seen, 1) and not alarm.showed_hunter
+      ) {
+    @level < old @level
+  }
+
+  alarms = @alarms + new_alarms(seen)
+  open = alarms.filter(alarm => alarm.verdict is none)
+  change = open.sum(alarm => judge(alarm, seen)?.change else 0)
+  @level = (@level + change).clamp(0, highest)
+  @alarms = alarms.map(alarm => Alarm { ..alarm, verdict: alarm.verdict else judge(alarm, seen) })
+}
