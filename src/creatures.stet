@@ -4,6 +4,7 @@ import ./sea { Cell, Layer }
 pub const flash_cost = 3
 pub const dash_cost = 2
 pub const fatal_bites = 4
+pub const least_starting_distance = 6
 
 pub type Energy = Int where 0 <= it <= 30
 pub type Bites = Int where 0 <= it <= fatal_bites

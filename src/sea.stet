@@ -50,6 +50,8 @@ pub fn Cell.layer(self) -> Layer {
   }
 }
 
+pub fn Layer.cells(self) -> List<Cell> { cells.filter(cell => cell.layer() == self) }
+
 // Counts the steps up, down, left and right that lead to the other cell.
 pub fn Cell.distance(self, other: Cell) -> Int {
   claim (result == 0) == (self == other)

@@ -5,7 +5,6 @@ import ./sea { Cell, Layer, Turn, dawn }
 
 pub const reach = 1  // How far the hunter's teeth and the squid's arms reach.
 const mouthfuls_per_bloom = 2
-const least_starting_distance = 6
 
 pub type Mouthfuls = Int where 0 <= it <= mouthfuls_per_bloom
 pub type Plankton = [Mouthfuls; sea.cell_count]  // By `Cell.index`.
@@ -28,15 +27,14 @@ pub data World {
   was_bitten: Bool = false,
 }
 
-fn cells_of(layer: Layer) -> List<Cell> { sea.cells.filter(cell => cell.layer() == layer) }
-
 // Puts each creature in its home layer, well away from the others.
 fn starting_places(edit rng: random.Rng) -> Trio<Cell> {
   loop {
-    places = trio(role => rng.choice(cells_of(role.home)) else panic("every layer has cells"))
+    places = trio(role => rng.choice(role.home.cells()) else panic("every layer has cells"))
     is_spread_out = Role.all.all(
-      role => role.others()
-        .all(other => places.of(role).distance(places.of(other)) >= least_starting_distance)
+      role => role.others().all(
+        other => places.of(role).distance(places.of(other)) >= creatures.least_starting_distance
+      )
     )
     if is_spread_out { return places }
   }
@@ -45,7 +43,7 @@ fn starting_places(edit rng: random.Rng) -> Trio<Cell> {
 pub fn at_dusk(edit rng: random.Rng) -> World {
   var plankton: Plankton = [0; sea.cell_count]
   for layer in Layer.all {
-    for cell in rng.sample(cells_of(layer), layer.blooms) {
+    for cell in rng.sample(layer.cells(), layer.blooms) {
       plankton[cell.index()] = mouthfuls_per_bloom
     }
   }

@@ -1,0 +1,89 @@
+// All that one creature knows. A mind is built from its own percepts, and never sees the world.
+import ./chart { Chart }
+import ./creatures { Role }
+import ./percept { Percept }
+import ./sea { Cell, Turn }
+import ./trust { Trust }
+
+const turns_of_interest = 4  // How long a flash is expected to draw the predators.
+const alarm_radius = 6       // How far from a flash the cause of the alarm might be.
+
+pub data Flash { turn: Turn, site: Cell }
+
+pub type Mind {
+  pub readonly latest: Percept,
+  pub readonly charts: List<Chart>,  // One for each of the other two creatures.
+  pub readonly plankton: List<Int>,  // Mouthfuls as last seen, by `Cell.index`.
+  pub readonly last_flash: Flash? = none,
+  pub readonly last_felt_hunter: Turn? = none,
+  pub readonly trust: Trust?,  // Only the squid has any.
+}
+
+pub fn at_dusk(seen: Percept, trust_level: trust.Level) -> Mind {
+  var mind = Mind {
+    latest: seen,
+    charts: seen.role().others().map(other => chart.at_dusk(other, seen.place())),
+    plankton: List.filled(sea.cell_count, 0),
+    trust: if seen.role() == :squid { Trust.new(trust_level) } else { none },
+  }
+
+  mind.note_plankton(seen)
+  mind
+}
+
+pub fn Mind.role(self) -> Role { @latest.role() }
+
+pub fn Mind.place(self) -> Cell { @latest.place() }
+
+pub fn Mind.chart(self, subject: Role) -> read Chart {
+  @charts.first_where(each => each.subject == subject) else panic("nobody charts itself")
+}
+
+pub fn Mind.blooms(self) -> List<Cell> { sea.cells.filter(cell => @plankton[cell.index()] > 0) }
+
+// The site of the latest flash, if it was in the last few turns.
+pub fn Mind.flash_within(self, turns: Int) -> Cell? {
+  flash = try @last_flash
+  if @latest.turn - flash.turn < turns { flash.site } else { none }
+}
+
+// The cells that this mind expects another creature to head for.
+fn Mind.lures(self, subject: Role) -> List<Cell> {
+  if subject != :jellyfish and @flash_within(turns_of_interest) is some(site) { return [site] }
+  if subject == :squid { subject.home.cells() } else { @blooms() }
+}
+
+pub fn Mind.forecast(self, subject: Role) -> Chart { @chart(subject).forecast(@lures(subject)) }
+
+fn Mind.note_plankton(edit self, seen: Percept) {
+  for (cell, mouthfuls) in seen.plankton { @plankton[cell.index()] = mouthfuls }
+}
+
+fn Mind.chart_after(self, before: Chart, seen: Percept) -> Chart {
+  third =
+    @charts.first_where(each => each.subject != before.subject) else panic("there are two charts")
+  alibi = if seen.felt_ripple { third.chance_of_ripple(seen, @lures(third.subject)) } else { 0.0 }
+  after = before.after(seen, @lures(before.subject), alibi)
+
+  // As far as the squid trusts an alarm, it supposes that the hunter is just beyond the light.
+  if before.subject == :hunter and @trust is some(held) and seen.flash is some(site) {
+    return after.favoring(site, alarm_radius, F64(1 + held.level))
+  }
+
+  after
+}
+
+pub fn Mind.learn(edit self, seen: Percept) {
+  @charts = @charts.map(before => @chart_after(before, seen))
+  @note_plankton(seen)
+  if seen.flash is some(site) { @last_flash = Flash { turn: seen.turn, site } }
+  if seen.contacts.hunter is :toward(_) { @last_felt_hunter = seen.turn }
+  if edit @trust is some(held) { held.learn(seen) }
+  @latest = seen
+}
+
+// Every action that the creature may take now.
+pub fn Mind.options(self) -> List<creatures.Action> {
+  moves: List<creatures.Action> = @place().within(@role().speed).map(to => :move(to))
+  (moves + [:rest, :graze, :flash]).filter(action => @latest.footing.refusal(action) is none)
+}
