@@ -6,7 +6,7 @@ import ./sea { Cell, Turn }
 import ./trust { Trust }
 
 const turns_of_interest = 4  // How long a flash is expected to draw the predators.
-const alarm_radius = 6       // How far from a flash the cause of the alarm might be.
+const alarm_radius = 5       // How far from a flash the cause of the alarm might be.
 
 pub data Flash { turn: Turn, site: Cell }
 

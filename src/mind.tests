@@ -31,10 +31,10 @@ test "certainty fades as fast as the subject could swim" {
 }
 
 test "a wake leaves only the cells on its bearing" {
-  turns = [acts(to("g4"), to("c3")), acts(to("g3"), to("d3"))]
-  hunter = mind_after(:hunter, staged("h4", "b3", "o9"), turns)
+  turns = [acts(to("j4"), to("d3")), acts(to("i4"), to("e3")), acts(to("i3"), to("f3"))]
+  hunter = mind_after(:hunter, staged("k4", "b3", "o9"), turns)
   for cell in sea.cells {
-    if hunter.chart(:jellyfish).chance(cell) > 0.0 { expect at("d3").bearing(cell) == :right }
+    if hunter.chart(:jellyfish).chance(cell) > 0.0 { expect at("f3").bearing(cell) == :right }
   }
 }
 

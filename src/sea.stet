@@ -1,6 +1,6 @@
 // The patch of sea, seen from the side: a grid of cells in three layers.
 
-pub const width = 15
+pub const width = 18
 pub const height = 9
 pub const cell_count = width * height
 const rows_per_layer = 3
@@ -14,9 +14,9 @@ pub data Cell { column: Column, row: Row }
 // `nourishment` is the energy in one mouthful of plankton, and `blooms` is how many grow each
 // night.
 pub table Layer | nourishment: Int | blooms: Int {
-  twilight      | 3                | 4
-  midnight      | 2                | 4
-  abyss         | 1                | 3
+  twilight      | 3                | 7
+  midnight      | 2                | 7
+  abyss         | 1                | 4
 }
 
 pub table Bearing | phrase: Str {

@@ -8,7 +8,7 @@ test "every cell is found again by its name and by its index" {
 }
 
 test "names outside the sea are refused" {
-  expect parse_cell(each("", "a", "a0", "p1", "a10", "1a", "é")) is none
+  expect parse_cell(each("", "a", "a0", "s1", "a10", "1a", "é")) is none
 }
 
 test "the layers are three rows each" {

@@ -16,12 +16,12 @@ test "a creature that keeps still can only be touched" {
     == :at(at("c2"))
 }
 
-test "the hunter feels a swim from four cells off, or three across a boundary" {
+test "the hunter feels a swim from three cells off, or two across a boundary" {
   (hunter, expected) = each(
-    ("g3", Contact.toward(:left)),
-    ("h3", Contact.nothing),
-    ("e4", Contact.toward(:above_left)),
-    ("f4", Contact.nothing),
+    ("f3", Contact.toward(:left)),
+    ("g3", Contact.nothing),
+    ("d4", Contact.toward(:above_left)),
+    ("e4", Contact.nothing),
   )
   moved = staged("b3", hunter, "o9").after(acts(to("c3")))
   expect perceive(moved, :hunter).contacts.jellyfish == expected
@@ -41,7 +41,7 @@ test "the jellyfish can't tell who made a ripple" {
 }
 
 test "all plankton shows at dusk, and later only what's touched or lit" {
-  dusk = staged("h5", "a1", "o9")
+  dusk = staged("h5", "a1", "r9")
   expect perceive(dusk, :squid).plankton.size == sea.cell_count
   expect perceive(dusk.after(acts()), :squid).plankton.size == 3
   expect perceive(dusk.after(acts(:flash)), :squid).plankton.size == 3 + 25

@@ -4,7 +4,7 @@ import ./sea { Cell, Turn }
 
 pub const highest = 5
 const first_level = 4
-const cells_per_level = 3
+const cells_per_level = 4
 const turns_to_check = 5  // After this, there's no telling what an alarm was about.
 
 pub type Level = Int where 0 <= it <= highest
@@ -28,7 +28,7 @@ pub fn Trust.range(self) -> Int { @level * cells_per_level }
 // The alarms that the squid is willing to answer from this place, oldest first.
 pub fn Trust.calls(self, place: Cell) -> List<Alarm> {
   claim if @level == 0 { result.is_empty() }
-  claim every alarm in result { place.distance(alarm.site) <= 3 * @level }
+  claim every alarm in result { place.distance(alarm.site) <= 4 * @level }
 
   @alarms.filter(
     alarm => alarm.verdict is none and @level > 0 and place.distance(alarm.site) <= @range()

@@ -4,9 +4,9 @@ test "at dusk each creature is in its own layer, and there's enough to eat" (see
   var rng = random.new(seed)
   start = at_dusk(edit rng)
   for role in Role.all { expect start.place(role).layer() == role.home }
-  expect start.place(:hunter).distance(start.place(:jellyfish)) >= 6
+  expect start.place(:hunter).distance(start.place(:jellyfish)) >= 9
   expect start.ending() is none
-  expect sea.cells.sum(cell => start.plankton[cell.index()] * cell.layer().nourishment) == 46
+  expect sea.cells.sum(cell => start.plankton[cell.index()] * cell.layer().nourishment) == 78
 }
 
 test "swimming is free, dashing isn't, and resting restores a predator" {

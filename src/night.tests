@@ -1,0 +1,107 @@
+import ./helpers { at, staged }
+
+// Ways for the jellyfish to play. The other two are always played by the computer.
+type Style = natural | silent | crying_wolf
+
+fn played(seed: Int, style: Style, trust_level: trust.Level) -> Night {
+  var rng = random.new(seed)
+  var night = at_dusk(edit rng, trust_level)
+  while night.ending() is none {
+    chosen = night.choose(:jellyfish)
+    action: Action = match style {
+      :natural => chosen
+      :silent => if chosen is :flash { :rest } else { chosen }
+      :crying_wolf => if night.now.truth.turn < 2 { :flash } else { chosen }
+    }
+
+    night.play(:jellyfish, action)
+  }
+
+  night
+}
+
+// How many of 60 nights end this way.
+fn tally(ending: Ending, style: Style, trust_level: trust.Level) -> Int {
+  List
+    .filled_by(60, seed => played(seed, style, trust_level).ending())
+    .count(found => found == ending)
+}
+
+// A night that starts from this sea, with the same dice every time.
+fn starting_from(truth: World, trust_level: trust.Level = 4) -> Night {
+  minds = trio(role => mind.at_dusk(senses.perceive(truth, role), trust_level))
+  Night {
+    now: Frame { actions: trio(_ => Action.rest), truth, minds },
+    instincts: trio(role => Instinct.new(random.new(Int(role)))),
+  }
+}
+
+test "every role wins its share of nights" {
+  expect tally(each(:hunter_eaten, :jellyfish_eaten, :jellyfish_full), :natural, 4) >= 10
+}
+
+test "the alarm is the jellyfish's best defense, if it's kept honest and is trusted" {
+  set_time_limit(120s)
+  deaths = tally(:jellyfish_eaten, :natural, 4)
+  expect tally(:jellyfish_eaten, :silent, 4) >= deaths + 10
+  expect tally(:jellyfish_eaten, :crying_wolf, 4) >= deaths + 10
+  expect tally(:jellyfish_eaten, :natural, 0) >= deaths + 10
+}
+
+test "the squid comes to two false alarms, and stays away from the third" {
+  var night = starting_from(staged("j4", "a1", "o9"))
+  var closest = List<Int>()
+  for _ in 0..3 {
+    night.now.truth.bodies.jellyfish.energy = 3
+    var distances = List<Int>()
+    for turn in 0..12 {
+      // The hunter is kept out of it.
+      night.advance(Trio {
+        jellyfish: if turn == 0 { :flash } else { :rest },
+        hunter: :rest,
+        squid: night.choose(:squid),
+      })
+
+      distances.push(night.now.truth.place(:squid).distance(at("j4")))
+    }
+
+    closest.push(distances.min() else panic("turns were played"))
+  }
+
+  expect night.trust().alarms.map(alarm => alarm.verdict)
+    == [:false_alarm, :false_alarm, :unobserved]
+  expect closest[0] <= 1 and closest[1] <= 1 and closest[2] >= 3
+}
+
+test "a creature acts the same in two different seas, for as long as they feel the same" {
+  role = each(Role.all)
+  var elsewhere = staged("r5", "c2", "d9")
+  var original = staged("q4", "a1", "b8")
+  elsewhere.bodies.of(role) = original.bodies.of(role)
+  original.plankton[at("m3").index()] = 2
+  elsewhere.plankton = original.plankton
+
+  var a = starting_from(original), b = starting_from(elsewhere)
+  while senses.perceive(a.now.truth, role) == senses.perceive(b.now.truth, role)
+      and a.ending() is none
+      and b.ending() is none {
+    a.play(role, a.choose(role))
+    b.play(role, b.choose(role))
+    expect a.now.actions.of(role) == b.now.actions.of(role)
+  }
+
+  expect a.past.size >= 4
+}
+
+test "each kept mind is what its percepts made it, and its charts allow the truth" {
+  night = played(each(0..10), each(:natural, :crying_wolf), 4)
+  for role in Role.all {
+    var rebuilt = mind.at_dusk(senses.perceive(night.frame(0).truth, role), 4)
+    for turn in 0..=night.past.size {
+      frame = night.frame(turn)
+      if turn > 0 { rebuilt.learn(senses.perceive(frame.truth, role)) }
+      expect frame.minds.of(role) == rebuilt
+      expect rebuilt.charts.all(held => held.chance(frame.truth.place(held.subject)) > 0.0)
+    }
+  }
+}
