@@ -1,5 +1,8 @@
-import ./creatures { Action, Body, Trio, trio }
+import ./creatures { Action, Body, Role, Trio, trio }
+import ./mind { Mind }
 import ./sea { Cell }
+import ./senses
+import ./trust
 import ./world { World }
 
 pub fn at(name: Str) -> Cell { sea.parse_cell(name) else panic("not the name of a cell") }
@@ -22,4 +25,20 @@ pub fn acts(
   squid: Action = :rest,
 ) -> Trio<Action> {
   Trio { jellyfish, hunter, squid }
+}
+
+// The mind that a creature has after these turns.
+pub fn mind_after(
+  role: Role,
+  start: World,
+  turns: [Trio<Action>],
+  trust_level: trust.Level = 3,
+) -> Mind {
+  var known = mind.at_dusk(senses.perceive(start, role), trust_level), now = start
+  for actions in turns {
+    now = now.after(actions)
+    known.learn(senses.perceive(now, role))
+  }
+
+  known
 }

@@ -1,23 +1,8 @@
 import random
-import ./creatures { Action, Trio, trio }
-import ./helpers { acts, at, staged, to }
+import ./creatures { trio }
+import ./helpers { acts, at, mind_after, staged, to }
 import ./senses
-import ./world { World }
-
-fn mind_after(
-  role: Role,
-  start: World,
-  turns: [Trio<Action>],
-  trust_level: trust.Level = 3,
-) -> Mind {
-  var mind = at_dusk(senses.perceive(start, role), trust_level), now = start
-  for actions in turns {
-    now = now.after(actions)
-    mind.learn(senses.perceive(now, role))
-  }
-
-  mind
-}
+import ./world
 
 test "a flash pins down whoever it shows, and clears the rest of its light" {
   squid = mind_after(:squid, staged("h5", "c1", "o9"), [acts(:flash)])

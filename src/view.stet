@@ -1,0 +1,87 @@
+// What the player is shown during a night. It's made from their creature's mind alone.
+import ./creatures { Role, fatal_bites, trio }
+import ./mind { Mind }
+import ./picture { Panel }
+import ./sea
+import ./trust
+
+pub fn maps(mind: Mind) -> Text {
+  panels = mind.charts.map(chart => Panel { title: "Where the {chart.subject.name} may be", chart })
+  known = trio(role => if mind.latest.contacts.of(role) is :at(cell) { cell } else { none })
+  picture.draw(mind, panels, known)
+}
+
+pub fn status(mind: Mind) -> Text {
+  seen = mind.latest
+  var parts: List<Text> = [
+    "Turn {seen.turn + 1} of {sea.dawn}",
+    "you are at {mind.place().name()}",
+    "energy {seen.footing.body.energy}/{mind.role().full_energy}",
+  ]
+
+  if seen.bites is some(bites) { parts.push("bites {bites}/{fatal_bites}") }
+  if mind.trust is some(held) { parts.push("trust {held.level}/{trust.highest}") }
+  parts.join("  |  ")
+}
+
+fn contact_news(mind: Mind, other: Role) -> Text? {
+  match mind.latest.contacts.of(other) {
+    :nothing => none
+    :toward(bearing) => "You feel the {other.name} moving, {bearing.phrase}."
+    :at(cell) => if cell.distance(mind.place()) <= 1 {
+      "The {other.name} is upon you, at {cell.name()}!"
+    } else {
+      "The light shows the {other.name} at {cell.name()}."
+    }
+  }
+}
+
+table verdict_news(verdict: trust.Verdict) -> Str {
+  :borne_out   => "was true: the hunter is here."
+  :too_late    => "was honest, but the hunter has gone."
+  :false_alarm => "was false. There's nothing here for you."
+  :unobserved  => "has gone cold. You'll never know."
+}
+
+// The alarms that the squid has judged between these two minds.
+fn alarm_news(before: Mind, now: Mind) -> List<Text> {
+  earlier = before.trust else return []
+  held = now.trust else return []
+  held.alarms.filter(alarm => not earlier.alarms.has(alarm)).filter_map(alarm => {
+    "The alarm at {alarm.site.name()} {verdict_news(try alarm.verdict)}"
+  })
+}
+
+// What the latest turn felt like.
+pub fn news(before: Mind, now: Mind) -> Text {
+  seen = now.latest
+  var lines = List<Text>()
+  if seen.flash is some(site) {
+    lines.push(
+      if now.role() == :jellyfish {
+        "You blaze with blue light!"
+      } else {
+        "A wheel of blue light bursts out at {site.name()}!"
+      }
+    )
+    if seen.contacts.hunter == :nothing { lines.push("There's no hunter in the light.") }
+  }
+
+  lines.append(now.role().others().filter_map(other => contact_news(now, other)))
+  if seen.felt_ripple {
+    lines.push("A ripple passes through you. Something is moving out there.")
+  }
+
+  if seen.bites != before.latest.bites {
+    lines.push(if now.role() == :jellyfish { "Teeth tear into you!" } else { "You bite!" })
+  }
+
+  lines.append(alarm_news(before, now))
+  if lines.is_empty() { lines.push("The water is still.") }
+  if now.role() == :jellyfish and seen.footing.is_on_plankton {
+    mouthfuls = now.plankton[now.place().index()].with_noun("mouthful", "mouthfuls")
+    lines.push("There's plankton here: {mouthfuls}, worth {now.place().layer().nourishment} each.")
+  }
+
+  lines.join("\n")
+}
