@@ -42,7 +42,7 @@ pub type Wake = still | gentle | violent
 
 pub table Refusal  | message: Str {
   too_far          | "You can't go that far in one turn."
-  going_nowhere    | "That leaves you where you are. To stay, rest."
+  going_nowhere    | "That leaves you where you are. To stay, wait."
   too_tired        | "You don't have the energy for that."
   not_a_jellyfish  | "Only the jellyfish can do that."
   nothing_to_graze | "There's no plankton here."

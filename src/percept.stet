@@ -5,7 +5,7 @@ import ./sea { Bearing, Cell, Turn }
 
 pub const light_radius = 3
 pub const touch_radius = 1
-const violent_wake_bonus = 3
+pub const violent_wake_bonus = 3
 
 // What one creature can tell about another.
 pub type Contact = nothing | toward(Bearing) | at(Cell)

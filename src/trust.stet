@@ -3,9 +3,9 @@ import ./percept { Percept, light_radius, touch_radius }
 import ./sea { Cell, Turn }
 
 pub const highest = 5
-const first_level = 4
-const cells_per_level = 4
-const turns_to_check = 5  // After this, there's no telling what an alarm was about.
+pub const first_level = 4
+pub const cells_per_level = 4
+pub const turns_to_check = 5  // After this, there's no telling what an alarm was about.
 
 pub type Level = Int where 0 <= it <= highest
 

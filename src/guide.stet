@@ -1,0 +1,75 @@
+// The game's instructions.
+import ./creatures { Role, dash_cost, fatal_bites, flash_cost }
+import ./percept { light_radius, violent_wake_bonus }
+import ./picture
+import ./sea
+import ./trust { Verdict }
+
+pub const welcome = """
+  THE JELLYFISH RAISES THE ALARM
+
+  Three creatures move unseen through the deep sea.
+    The jellyfish wants to graze. Its one defense is to light up.
+    The hunter wants the jellyfish.
+    The squid wants the hunter, and comes to the light while it still trusts it.
+  """
+
+pub const role_prompt = "Will you be the jellyfish, the hunter or the squid? (j, h, s, or quit)"
+
+pub fn briefing(role: Role) -> Text {
+  match role {
+    :jellyfish => """
+      You are the jellyfish. Graze your way to {role.full_energy} energy before dawn, or get the
+      hunter eaten. It needs {fatal_bites} bites to finish you. A flash costs {flash_cost} energy and may
+      bring the squid, but it shows where you are, and the squid remembers lies.
+      """
+    :hunter => """
+      You are the hunter. Find the jellyfish and stay beside it for {fatal_bites} bites. It has
+      to come to the plankton. When it flashes, the squid may be on its way: will
+      you finish your meal, or run and come back?
+      """
+    :squid => """
+      You are the squid. End a turn beside the hunter before it eats the jellyfish.
+      You're fast, but it feels you coming, and you can barely feel it at all.
+      Watch for the jellyfish's light, and judge whether it's worth the swim.
+      """
+  }
+}
+
+pub fn prompt(role: Role) -> Str {
+  match role {
+    :jellyfish => "Your move? (u d l r, a cell such as c4, graze, flash, wait, help)"
+    :hunter => "Your move? (u d l r, a cell such as c4, a dash such as ur, wait, help)"
+    :squid => "Your move? (u d l r, a cell such as c4, a dash such as uur, wait, help)"
+  }
+}
+
+pub const help = """
+  Orders
+    u d l r    swim one cell up, down, left or right
+    c4         swim one cell toward c4
+    ur, ddl    dash, for {dash_cost} energy: the hunter {Role.hunter.speed} cells, the squid up to {Role.squid.speed}
+    dash c4    dash toward c4
+    wait, w    keep still, which gives a predator back 1 energy
+    graze, g   eat plankton, which is richer near the top (jellyfish)
+    flash, f   show all within {light_radius} cells to everyone, for {flash_cost} energy (jellyfish)
+    auto       let your instinct play this turn
+    Enter      repeat your last order
+    map, help, quit
+
+  The dark
+    All three act at once. Distances count steps up, down, left and right.
+    A predator that ends a turn on or beside its prey bites it or eats it.
+    Whatever is beside you, you feel. Farther off, you feel only what moves or
+    grazes. The jellyfish feels {Role.jellyfish.hearing} cells, the hunter {Role.hunter.hearing} and the squid {Role.squid.hearing}.
+    A dash carries {violent_wake_bonus} cells farther, and each boundary between layers takes 1 off.
+    Predators feel who it is and which way. The jellyfish feels only a ripple.
+    Dawn comes after {sea.dawn} turns, and then nobody wins.
+
+  The squid's trust
+    The squid swims {trust.cells_per_level} cells for each point of trust. It gains {Verdict.borne_out.change} when it finds the
+    hunter at an alarm, and loses {-Verdict.false_alarm.change} when it reaches a flash that had none.
+    An alarm that it doesn't get to within {trust.turns_to_check} turns changes nothing.
+
+  {picture.legend}
+  """

@@ -1,0 +1,83 @@
+fn playing(role: Str, seed: Int = 1) -> Session {
+  var session = Session.new(seed)
+  _ = session.respond(role)
+  session
+}
+
+fn Session.night(self) -> read Night {
+  game = @game else panic("no night has begun")
+  game.night
+}
+
+test "a role is chosen by its name or its letter, in any case" {
+  expect playing(each("hunter", "h", " HUNTER ")).prompt() == guide.prompt(:hunter)
+  expect playing(each("", "whale", "h s")).prompt() == guide.role_prompt
+}
+
+test "a line that isn't a move costs no turn" {
+  (line, reply) = each(
+    ("", "There's no order to repeat yet."),
+    ("sing", "That isn't an order. Try help."),
+    ("flash", "Only the jellyfish can do that."),
+    ("uuuu", "The sea ends there."),
+    ("ddd", "You can't go that far in one turn."),
+    ("ud", "That leaves you where you are. To stay, wait."),
+    ("help", guide.help),
+  )
+
+  var session = playing("hunter")
+  expect session.respond(line) == reply
+  expect session.night().now.truth.turn == 0
+}
+
+test "an empty line repeats the last order, until it can't be paid for" {
+  var session = playing("jellyfish")
+  expect session.respond("flash").contains("energy 3/24")
+  expect session.respond("").contains("energy 0/24")
+  expect session.respond("") == "You don't have the energy for that."
+}
+
+test "instinct plays any role to an ending" {
+  var session = playing(each("j", "h", "s"), each(0..3))
+  var reply = session.respond("auto")
+  while session.night().ending() is none { reply = session.respond("") }
+  expect ["You win!", "You lose.", "Nobody wins."].count(result => reply.contains(result)) == 1
+}
+
+table Typed  | line: Str {
+  up         | "u"
+  down       | "d"
+  left       | "l"
+  right      | "r"
+  short_dash | "ur"
+  long_dash  | "dash a1"
+  far_corner | "r9"
+  graze      | "g"
+  flash      | "f"
+  wait       | "w"
+  auto       | "auto"
+  repeat     | ""
+  map        | "map"
+  help       | "help"
+}
+
+type Line = known(Typed) | noise(Text)
+
+test "whatever is typed, the game goes on and fits in 80 columns" (
+  seed: Int,
+  role: Role,
+  lines: List<Line>,
+) {
+  var session = Session.new(seed)
+  var printed = session.begin(role)
+  for line in lines {
+    if session.is_over { break }
+    printed += "\n{session.prompt()}\n"
+    printed += session.respond(match line {
+      :known(typed) => typed.line
+      :noise(text) => text
+    })
+  }
+
+  for shown in printed.lines() { expect shown.char_count() <= 80 }
+}
