@@ -16,6 +16,8 @@ pub const welcome = """
 
 pub const role_prompt = "Will you be the jellyfish, the hunter or the squid? (j, h, s, or quit)"
 
+pub const review_prompt = "Look back? (Enter steps through the maps, or a turn's number, log, quit)"
+
 pub fn briefing(role: Role) -> Text {
   match role {
     :jellyfish => """
@@ -55,6 +57,7 @@ pub const help = """
     flash, f   show all within {light_radius} cells to everyone, for {flash_cost} energy (jellyfish)
     auto       let your instinct play this turn
     Enter      repeat your last order
+    reveal     give up this night, and see everything
     map, help, quit
 
   The dark

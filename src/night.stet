@@ -10,6 +10,10 @@ import ./world { Ending, World }
 // The truth after a turn, and what each creature made of it. At dusk, everyone is resting.
 pub data Frame { actions: Trio<Action>, truth: World, minds: Trio<Mind> }
 
+pub fn Frame.trust(self) -> read trust.Trust {
+  @minds.squid.trust else panic("the squid has trust")
+}
+
 pub type Night {
   pub readonly past: List<Frame> = [],
   pub readonly now: Frame,
@@ -29,10 +33,6 @@ pub fn Night.ending(self) -> Ending? { @now.truth.ending() }
 
 pub fn Night.frame(self, turn: Int) -> read Frame {
   if turn == @past.size { @now } else { @past[turn] }
-}
-
-pub fn Night.trust(self) -> read trust.Trust {
-  @now.minds.squid.trust else panic("the squid has trust")
 }
 
 // What the computer would do in this role.

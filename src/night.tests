@@ -68,7 +68,7 @@ test "the squid comes to two false alarms, and stays away from the third" {
     closest.push(distances.min() else panic("turns were played"))
   }
 
-  expect night.trust().alarms.map(alarm => alarm.verdict)
+  expect night.now.trust().alarms.map(alarm => alarm.verdict)
     == [:false_alarm, :false_alarm, :unobserved]
   expect closest[0] <= 1 and closest[1] <= 1 and closest[2] >= 3
 }

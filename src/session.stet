@@ -12,7 +12,11 @@ import ./view
 // `auto` leaves the choice to the creature's instinct.
 type Choice = auto | order(Order)
 
-type Game { player: Role, night: Night, last_choice: Choice? = none }
+// Nothing but the player's own mind is shown until the stage is `revealed`, and there's no way
+// back.
+type Stage = in_the_dark(last_choice: Choice?) | revealed(shown_turn: Int)
+
+type Game { player: Role, night: Night, stage: Stage = :in_the_dark(none) }
 
 pub type Session { rng: random.Rng, game: Game? = none, pub readonly is_over: Bool = false }
 
@@ -25,6 +29,12 @@ fn parse_role(word: Str) -> Role? {
 fn Game.screen(self) -> Text {
   mind = @night.now.minds.of(@player)
   "{view.maps(mind)}\n\n{view.status(mind)}"
+}
+
+fn Game.lift_the_dark(edit self, outcome: Str) -> Text {
+  last_turn = @night.past.size
+  @stage = :revealed(last_turn)
+  "\n{review.maps(@night, last_turn)}\n\n{review.alarms(@night)}\n\n{outcome}"
 }
 
 fn Game.action_for(edit self, choice: Choice) -> Action {
@@ -43,21 +53,39 @@ fn Game.take_turn(edit self, choice: Choice) -> Text {
     }
   }
 
-  @last_choice = choice
+  @stage = :in_the_dark(choice)
   @night.play(@player, action)
-  if @night.ending() is some(ending) { return "\n{review.outcome(ending, @player)}" }
+  if @night.ending() is some(ending) { return @lift_the_dark(review.outcome(ending, @player)) }
 
   before = @night.frame(@night.past.size - 1).minds.of(@player)
   "\n{@screen()}\n{view.news(before, @night.now.minds.of(@player))}"
 }
 
-fn Game.respond_in_the_dark(edit self, words: [Str]) -> Text {
+fn Game.respond_in_the_dark(edit self, words: [Str], last_choice: Choice?) -> Text {
   match words {
-    [] => @take_turn(@last_choice else return "There's no order to repeat yet.")
+    [] => @take_turn(last_choice else return "There's no order to repeat yet.")
     ["auto"] => @take_turn(:auto)
     ["map"] => @screen()
+    ["reveal"] => @lift_the_dark("You give up the night.")
     else => @take_turn(:order(orders.parse(words) else return "That isn't an order. Try help."))
   }
+}
+
+fn Game.respond_in_review(edit self, words: [Str], shown_turn: Int) -> Text {
+  last_turn = @night.past.size
+  asked = match words {
+    ["log"] => return review.log(@night)
+    [] => if shown_turn == last_turn { 0 } else { shown_turn + 1 }
+    [word] => word.to_int()
+    else => none
+  }
+
+  if asked is some(turn) and 0 <= turn <= last_turn {
+    @stage = :revealed(turn)
+    return "\n{review.maps(@night, turn)}"
+  }
+
+  "The night is over. Its turns run from 0, for dusk, to {last_turn}."
 }
 
 // Begins a night, and returns its opening lines.
@@ -70,7 +98,10 @@ pub fn Session.begin(edit self, player: Role) -> Text {
 
 pub fn Session.prompt(self) -> Text {
   game = @game else return guide.role_prompt
-  guide.prompt(game.player)
+  match game.stage {
+    :in_the_dark(_) => guide.prompt(game.player)
+    :revealed(_) => guide.review_prompt
+  }
 }
 
 pub fn Session.respond(edit self, line: Str) -> Text {
@@ -87,7 +118,8 @@ pub fn Session.respond(edit self, line: Str) -> Text {
     return "That isn't one of the three."
   }
 
-  reply = game.respond_in_the_dark(words)
-  @is_over = game.night.ending() is not none
-  reply
+  match game.stage {
+    :in_the_dark(last_choice) => game.respond_in_the_dark(words, last_choice)
+    :revealed(shown_turn) => game.respond_in_review(words, shown_turn)
+  }
 }

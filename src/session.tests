@@ -44,6 +44,23 @@ test "instinct plays any role to an ending" {
   expect ["You win!", "You lose.", "Nobody wins."].count(result => reply.contains(result)) == 1
 }
 
+test "the other minds stay hidden until the night is over, and then no more turns are played" {
+  var session = playing("jellyfish")
+  _ = session.respond("wait")
+  expect session.respond(each("log", "1")) == "That isn't an order. Try help."
+  expect session.respond("reveal").ends_with("You give up the night.")
+  expect session.respond(each("wait", "2", "-1"))
+    == "The night is over. Its turns run from 0, for dusk, to 1."
+}
+
+test "an empty line steps through the night from dusk, and a number jumps" {
+  var session = playing("squid")
+  for line in ["wait", "wait", "reveal"] { _ = session.respond(line) }
+  for (line, turn) in [("", 0), ("", 1), ("", 2), ("", 0), ("2", 2), ("1", 1), ("", 2)] {
+    expect session.respond(line) == "\n{review.maps(session.night(), turn)}"
+  }
+}
+
 table Typed  | line: Str {
   up         | "u"
   down       | "d"
@@ -59,6 +76,9 @@ table Typed  | line: Str {
   repeat     | ""
   map        | "map"
   help       | "help"
+  reveal     | "reveal"
+  log        | "log"
+  first_turn | "1"
 }
 
 type Line = known(Typed) | noise(Text)
@@ -71,7 +91,6 @@ test "whatever is typed, the game goes on and fits in 80 columns" (
   var session = Session.new(seed)
   var printed = session.begin(role)
   for line in lines {
-    if session.is_over { break }
     printed += "\n{session.prompt()}\n"
     printed += session.respond(match line {
       :known(typed) => typed.line
