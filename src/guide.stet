@@ -16,7 +16,10 @@ pub const welcome = """
 
 pub const role_prompt = "Will you be the jellyfish, the hunter or the squid? (j, h, s, or quit)"
 
-pub const review_prompt = "Look back? (Enter steps through the maps, or a turn's number, log, quit)"
+pub const review_prompt = """
+  Look back with Enter (the next turn's maps), a turn's number, or log.
+  Or dive again: again, jellyfish, hunter, squid, or quit?
+  """
 
 pub fn briefing(role: Role) -> Text {
   match role {
@@ -73,6 +76,7 @@ pub const help = """
     The squid swims {trust.cells_per_level} cells for each point of trust. It gains {Verdict.borne_out.change} when it finds the
     hunter at an alarm, and loses {-Verdict.false_alarm.change} when it reaches a flash that had none.
     An alarm that it doesn't get to within {trust.turns_to_check} turns changes nothing.
+    Its trust lasts from night to night. If you're the squid, it's only advice.
 
   {picture.legend}
   """

@@ -26,6 +26,14 @@ fn parse_role(word: Str) -> Role? {
   Role.all.first_where(role => word == role.name or word == role.letter.lower_ascii())
 }
 
+fn role_for_next_night(words: [Str], last_role: Role) -> Role? {
+  match words {
+    ["again"] => last_role
+    ["again", word] | [word] => parse_role(word)
+    else => none
+  }
+}
+
 fn Game.screen(self) -> Text {
   mind = @night.now.minds.of(@player)
   "{view.maps(mind)}\n\n{view.status(mind)}"
@@ -88,10 +96,12 @@ fn Game.respond_in_review(edit self, words: [Str], shown_turn: Int) -> Text {
   "The night is over. Its turns run from 0, for dusk, to {last_turn}."
 }
 
-// Begins a night, and returns its opening lines.
+// Begins a night, and returns its opening lines. The squid keeps its trust from the night before.
 pub fn Session.begin(edit self, player: Role) -> Text {
-  game = Game { player, night: night.at_dusk(edit @rng, trust.first_level) }
-  opening = "\n{guide.briefing(player)}\n\n{picture.legend}\n\n{game.screen()}"
+  trust_level = if @game is some(last) { last.night.now.trust().level } else { trust.first_level }
+  game = Game { player, night: night.at_dusk(edit @rng, trust_level) }
+  dusk = "Dusk falls. The squid's trust in alarms is {trust_level} out of {trust.highest}."
+  opening = "\n{guide.briefing(player)}\n\n{dusk}\n{picture.legend}\n\n{game.screen()}"
   @game = game
   opening
 }
@@ -120,6 +130,7 @@ pub fn Session.respond(edit self, line: Str) -> Text {
 
   match game.stage {
     :in_the_dark(last_choice) => game.respond_in_the_dark(words, last_choice)
+    :revealed(_) if role_for_next_night(words, game.player) is some(role) => @begin(role)
     :revealed(shown_turn) => game.respond_in_review(words, shown_turn)
   }
 }

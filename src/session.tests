@@ -61,6 +61,19 @@ test "an empty line steps through the night from dusk, and a number jumps" {
   }
 }
 
+test "the next night is a new sea, in any role, and the squid remembers" {
+  var session = playing("jellyfish")
+  first_sea = session.night().now.truth.plankton
+  for line in ["flash", "wait", "wait", "wait", "wait", "reveal"] { _ = session.respond(line) }
+  expect session.night().now.trust().level == 2
+
+  (line, role) = each(("again", Role.jellyfish), ("again h", Role.hunter), ("squid", Role.squid))
+  expect session.respond(line).contains("The squid's trust in alarms is 2 out of 5.")
+  expect session.prompt() == guide.prompt(role)
+  expect session.night().now.trust() == trust.Trust.new(2)
+  expect session.night().now.truth.plankton != first_sea
+}
+
 table Typed  | line: Str {
   up         | "u"
   down       | "d"
@@ -79,6 +92,7 @@ table Typed  | line: Str {
   reveal     | "reveal"
   log        | "log"
   first_turn | "1"
+  again      | "again"
 }
 
 type Line = known(Typed) | noise(Text)
