@@ -3,16 +3,16 @@ import ./sea { Cell, Layer }
 
 pub const flash_cost = 3
 pub const dash_cost = 2
-pub const fatal_bites = 4
+pub const fatal_bites = 5
 pub const least_starting_distance = 9
 
-pub type Energy = Int where 0 <= it <= 24
+pub type Energy = Int where 0 <= it <= 28
 pub type Bites = Int where 0 <= it <= fatal_bites
 
 // `speed` is the most cells in one move, and `hearing` is how far off it feels a gentle wake.
 pub table Role | letter: Str | home: Layer | speed: Int | hearing: Int | first_energy: Energy
     | full_energy: Energy {
-  jellyfish | "J" | :midnight | 1 | 5 | 6 | 24
+  jellyfish | "J" | :midnight | 1 | 5 | 6 | 28
   hunter    | "H" | :twilight | 2 | 3 | 6 | 6
   squid     | "S" | :abyss    | 3 | 2 | 8 | 8
 }

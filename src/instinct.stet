@@ -95,8 +95,8 @@ fn Instinct.stalk(edit self, mind: Mind) -> Action {
   greed = if mind.latest.bites == fatal_bites - 1 { 2.0 } else { 1.0 }
   @best_move(mind, cell => {
     greed * promise(jellyfish, cell)
-      - 70.0 * squid.chance_within(1, cell)
-      - 16.0 * squid.chance_within(3, cell)
+      - 50.0 * squid.chance_within(1, cell)
+      - 10.0 * squid.chance_within(3, cell)
   }, 0.3)
 }
 

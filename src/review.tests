@@ -53,6 +53,6 @@ test "the story of a false alarm" {
        2  waits at i5     swims to m2     dashes to c6    0      5
        3  waits at i5     swims to l2     dashes to f6    0      5
        4  waits at i5     swims to k2     dashes to i6    0      3
-       5  waits at i5     waits at k2     swims to i7     0      3
+       5  waits at i5     swims to k3     swims to i7     0      3
     """
 }

@@ -32,8 +32,8 @@ test "a line that isn't a move costs no turn" {
 
 test "an empty line repeats the last order, until it can't be paid for" {
   var session = playing("jellyfish")
-  expect session.respond("flash").contains("energy 3/24")
-  expect session.respond("").contains("energy 0/24")
+  expect session.respond("flash").contains("energy 3/28")
+  expect session.respond("").contains("energy 0/28")
   expect session.respond("") == "You don't have the energy for that."
 }
 

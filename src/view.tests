@@ -68,5 +68,5 @@ test "only the squid is shown its trust" {
   expect status(mind_after(:squid, start, []))
     == "Turn 1 of 40  |  you are at o9  |  energy 8/8  |  trust 3/5"
   expect status(mind_after(:jellyfish, start, []))
-    == "Turn 1 of 40  |  you are at e5  |  energy 6/24  |  bites 0/4"
+    == "Turn 1 of 40  |  you are at e5  |  energy 6/28  |  bites 0/5"
 }

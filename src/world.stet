@@ -62,7 +62,7 @@ fn World.are_touching(self, a: Role, b: Role) -> Bool { @place(a).distance(@plac
 // The cases are in the order that settles a tie, so a rescue in the last moment counts.
 pub fn World.ending(self) -> Ending? {
   claim (result == :hunter_eaten) == (@place(:squid).distance(@place(:hunter)) <= 1)
-  claim if result == :jellyfish_eaten { @bites == 4 }
+  claim if result == :jellyfish_eaten { @bites == 5 }
 
   if @are_touching(:squid, :hunter) { return :hunter_eaten }
   if @bites == fatal_bites { return :jellyfish_eaten }

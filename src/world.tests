@@ -56,19 +56,19 @@ test "a full jellyfish wins" {
   expect start.after(acts(:graze)).ending() == :jellyfish_full
 }
 
-test "a bitten jellyfish can't graze, and the fourth bite kills" {
+test "a bitten jellyfish can't graze, and the fifth bite kills" {
   var now = staged("h5", "g5", "o9")
   now.plankton[at("h5").index()] = 2
-  for _ in 0..3 { now = now.after(acts()) }
+  for _ in 0..4 { now = now.after(acts()) }
   expect now.ending() is none
   expect now.footing(:jellyfish).refusal(:graze) == :being_bitten
   expect now.after(acts()).ending() == :jellyfish_eaten
 }
 
 test "the squid takes the hunter before its last bite" {
-  start = World { ..staged("h5", "g5", "g9"), bites: 3 }
+  start = World { ..staged("h5", "g5", "g9"), bites: 4 }
   rescued = start.after(acts(squid: to("g6")))
-  expect rescued.ending() == :hunter_eaten and rescued.bites == 3
+  expect rescued.ending() == :hunter_eaten and rescued.bites == 4
 }
 
 test "the night ends at dawn" {
