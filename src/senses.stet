@@ -49,22 +49,30 @@ pub fn perceive(truth: World, role: Role) -> Percept {
   }
 }
 
-// Out of touch and out of the light, and either still or too far off for its wake to be felt.
+// Out of touch, and out of the light.
+spec fn is_dark(truth: World, cell: Cell, role: Role) -> Bool {
+  truth.place(role).distance(cell) > 1
+    and not (truth.flash is some(site) and site.distance(cell) <= 3)
+}
+
+// In the dark, and either still or too far off for its wake to be felt.
 spec fn is_hidden(truth: World, other: Role, role: Role) -> Bool {
   distance = truth.place(role).distance(truth.place(other))
-  distance > 1
-    and not (truth.flash is some(site) and site.distance(truth.place(other)) <= 3)
-    and match truth.wakes.of(other) {
-      :still => true
-      :gentle => distance > role.hearing
-      :violent => distance > role.hearing + 3
-    }
+  is_dark(truth, truth.place(other), role) and match truth.wakes.of(other) {
+    :still => true
+    :gentle => distance > role.hearing
+    :violent => distance > role.hearing + 3
+  }
 }
 
 // A hidden creature could be anywhere else that's hidden, doing anything, with any energy, and the
-// observer would sense exactly the same.
+// observer would sense exactly the same. So it would if plankton in the dark had been eaten.
 pub proof fn the_hidden_leave_no_trace(a: World, b: World, role: Role) {
-  require a.turn == b.turn and a.plankton == b.plankton and a.flash == b.flash
+  require a.turn == b.turn and a.flash == b.flash
+  require every cell: Cell {
+    a.plankton[cell.index()] == b.plankton[cell.index()] or (a.turn > 0 and is_dark(a, cell, role))
+  }
+
   require a.bodies.of(role) == b.bodies.of(role)
   require role == :squid or (a.bites == b.bites and a.was_bitten == b.was_bitten)
   require every other: Role {

@@ -53,6 +53,15 @@ fn judge(alarm: Alarm, seen: Percept) -> Verdict? {
 }
 
 fn new_alarms(seen: Percept) -> List<Alarm> {
+  claim result.size == if seen.flash is none { 0 } else { 1 }
+  claim every alarm in result {
+    seen.flash == alarm.site
+      and alarm.turn == seen.turn
+      and alarm.verdict is none
+      and alarm.showed_hunter
+        == (seen.contacts.hunter is :at(cell) and alarm.site.distance(cell) <= 3)
+  }
+
   site = seen.flash else return []
   showed_hunter = seen.contacts.hunter is :at(cell) and site.distance(cell) <= light_radius
   [Alarm { turn: seen.turn, site, showed_hunter }]
@@ -66,26 +75,33 @@ spec fn is_attended(alarm: Alarm, seen: Percept, distance: Int) -> Bool {
 }
 
 pub fn Trust.learn(edit self, seen: Percept) {
+  spec known = old @alarms + new_alarms(seen)
+
   // Trust rises only if the squid is at the scene of an alarm, and finds the hunter.
   claim if @level > old @level {
-    seen.contacts.hunter != :nothing
-      and (old @alarms + new_alarms(seen)).any(alarm => is_attended(alarm, seen, 3))
+    seen.contacts.hunter != :nothing and known.any(alarm => is_attended(alarm, seen, 3))
   }
 
   // It falls only if the squid has gone to the very spot of a flash that showed no hunter.
   claim if @level < old @level {
-    (old @alarms + new_alarms(seen)).any(
-      alarm => is_attended(alarm, seen, 1) and not alarm.showed_hunter
-    )
+    known.any(alarm => is_attended(alarm, seen, 1) and not alarm.showed_hunter)
   }
 
   // And then it does fall, if there's no sign of the hunter and any trust is left.
   claim if old @level > 0
       and seen.contacts.hunter == :nothing
-      and (old @alarms + new_alarms(seen)).any(
-        alarm => is_attended(alarm, seen, 1) and not alarm.showed_hunter
-      ) {
+      and known.any(alarm => is_attended(alarm, seen, 1) and not alarm.showed_hunter) {
     @level < old @level
+  }
+
+  // Alarms come only from flashes, are remembered as they were seen, and are judged just once.
+  claim @alarms.size == known.size
+  claim every index, alarm in known {
+    @alarms[index] == Alarm { ..alarm, verdict: alarm.verdict else @alarms[index].verdict }
+  }
+
+  claim every index, alarm in known {
+    if is_attended(alarm, seen, 1) { @alarms[index].verdict is not none }
   }
 
   alarms = @alarms + new_alarms(seen)
