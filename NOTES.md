@@ -19,3 +19,19 @@
 6. Nobody moves farther than they can swim, or is bitten or eaten from out of reach.
 7. The maps that I'm shown afterward are the ones that the creatures really used, and none of them
    ever rules out the truth.
+
+## Other rules
+The game's `help` gives the numbers for moving, sensing and trust.
+- At dusk the hunter is in the twilight, the jellyfish in the midnight and the squid in the abyss,
+  at least 9 cells apart. Everyone sees where the plankton is then, and later only by touch or light.
+- A bloom has two mouthfuls, worth 3, 2 or 1 energy from the top layer down, and doesn't grow back.
+- Only where a move ends matters. Creatures can pass each other, and share a cell.
+- Bites don't heal. A jellyfish that has just been bitten can swim or flash, but can't graze.
+- If endings coincide, the squid's catch comes first, then the fatal bite, a full jellyfish and dawn.
+- Trust runs from 0 to 5, and starts at 4. It's kept until the program ends, whoever plays the squid.
+- If the squid reaches a flash that showed the hunter, and the hunter has gone, trust doesn't change.
+  Nor does it for an alarm that's still open when the night ends.
+- The computer's squid ignores an alarm beyond its trust, even one that shows the hunter, but always
+  chases a wake that it feels for itself.
+- An order that's refused or not understood costs no turn.
+- `quit` or the end of input leaves at once, with exit code 0, and reveals nothing.
