@@ -40,6 +40,14 @@ pub fn cell_at(column: Int, row: Int) -> Cell? {
 
 pub fn Cell.index(self) -> Int { @row * width + @column }
 
+pub proof fn cells_has(cell: Cell) {
+  claim cells.size == cell_count and cells[cell.index()] == cell
+
+  prove cells.size == cell_count
+  prove every i in 0..cell_count { cells[i].column == i % width and cells[i].row == i / width }
+  prove cell.index() % width == cell.column and cell.index() / width == cell.row
+}
+
 pub fn Cell.layer(self) -> Layer {
   if @row < rows_per_layer {
     :twilight
@@ -72,6 +80,12 @@ pub fn Cell.within(self, radius: Int) -> List<Cell> {
 }
 
 pub fn Cell.bearing(self, other: Cell) -> Bearing {
+  // A bearing never points the wrong way.
+  claim if result is :above_left | :above | :above_right { other.row < @row or other == self }
+  claim if result is :below_left | :below | :below_right { other.row > @row }
+  claim if result is :above_left | :left | :below_left { other.column < @column or other == self }
+  claim if result is :above_right | :right | :below_right { other.column > @column }
+
   across = other.column - @column
   down = other.row - @row
   if across.abs() > 2 * down.abs() {
