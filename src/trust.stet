@@ -29,6 +29,11 @@ pub fn Trust.range(self) -> Int { @level * cells_per_level }
 pub fn Trust.calls(self, place: Cell) -> List<Alarm> {
   claim if @level == 0 { result.is_empty() }
   claim every alarm in result { place.distance(alarm.site) <= 4 * @level }
+  claim every alarm in @alarms {
+    if alarm.verdict is none and @level > 0 and place.distance(alarm.site) <= 4 * @level {
+      result.has(alarm)
+    }
+  }
 
   @alarms.filter(
     alarm => alarm.verdict is none and @level > 0 and place.distance(alarm.site) <= @range()
@@ -74,8 +79,42 @@ spec fn is_attended(alarm: Alarm, seen: Percept, distance: Int) -> Bool {
     and seen.place().distance(alarm.site) <= distance
 }
 
+// The squid feels the hunter's wake, or knows that it's in or beside the alarm's light.
+spec fn senses_hunter(alarm: Alarm, seen: Percept) -> Bool {
+  seen.contacts.hunter is :toward(_)
+    or (seen.contacts.hunter is :at(cell) and alarm.site.distance(cell) <= 4)
+}
+
+spec fn is_borne_out(alarm: Alarm, seen: Percept) -> Bool {
+  is_attended(alarm, seen, 3) and senses_hunter(alarm, seen)
+}
+
+spec fn is_found_false(alarm: Alarm, seen: Percept) -> Bool {
+  is_attended(alarm, seen, 1) and not alarm.showed_hunter and not senses_hunter(alarm, seen)
+}
+
+proof fn changes_add_up(alarms: [Alarm], seen: Percept) {
+  claim alarms
+      .filter(alarm => alarm.verdict is none)
+      .sum(alarm => judge(alarm, seen)?.change else 0)
+    == alarms.count(alarm => is_borne_out(alarm, seen))
+      - 2 * alarms.count(alarm => is_found_false(alarm, seen))
+
+  if alarms.size > 0 { changes_add_up(alarms[..alarms.size - 1], seen) }
+}
+
 pub fn Trust.learn(edit self, seen: Percept) {
   spec known = old @alarms + new_alarms(seen)
+  spec borne_out = known.count(alarm => is_borne_out(alarm, seen))
+  spec found_false = known.count(alarm => is_found_false(alarm, seen))
+
+  // Trust gains 1 for each alarm that's borne out, and loses 2 for each that's found false.
+  claim @level == max(0, min(5, old @level + borne_out - 2 * found_false))
+
+  // So it does rise for an alarm that's borne out, unless another is found false in the same turn.
+  claim if old @level < 5 and known.any(alarm => is_borne_out(alarm, seen)) and found_false == 0 {
+    @level > old @level
+  }
 
   // Trust rises only if the squid is at the scene of an alarm, and finds the hunter.
   claim if @level > old @level {
@@ -104,9 +143,19 @@ pub fn Trust.learn(edit self, seen: Percept) {
     if is_attended(alarm, seen, 1) { @alarms[index].verdict is not none }
   }
 
+  // The verdict that's kept, which the player is told, is the one that moved the trust.
+  claim every index, alarm in known {
+    if alarm.verdict is none {
+      (@alarms[index].verdict == :borne_out) == is_borne_out(alarm, seen)
+        and (@alarms[index].verdict == :false_alarm) == is_found_false(alarm, seen)
+    }
+  }
+
   alarms = @alarms + new_alarms(seen)
   open = alarms.filter(alarm => alarm.verdict is none)
   change = open.sum(alarm => judge(alarm, seen)?.change else 0)
+  proof changes_add_up(alarms, seen)
+  prove change == borne_out - 2 * found_false
   @level = (@level + change).clamp(0, highest)
   @alarms = alarms.map(alarm => Alarm { ..alarm, verdict: alarm.verdict else judge(alarm, seen) })
 }
