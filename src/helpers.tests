@@ -1,3 +1,4 @@
+import random
 import ./creatures { Action, Body, Role, Trio, trio }
 import ./mind { Mind }
 import ./sea { Cell }
@@ -25,6 +26,18 @@ pub fn acts(
   squid: Action = :rest,
 ) -> Trio<Action> {
   Trio { jellyfish, hunter, squid }
+}
+
+// Any one of the actions that the rules allow.
+pub fn random_act(now: World, role: Role, edit rng: random.Rng) -> Action {
+  moves: List<Action> = now.place(role).within(role.speed).map(cell => :move(cell))
+  allowed =
+    (moves + [:rest, :graze, :flash]).filter(action => now.footing(role).refusal(action) is none)
+  rng.choice(allowed) else panic("resting is allowed")
+}
+
+pub fn random_acts(now: World, edit rng: random.Rng) -> Trio<Action> {
+  trio(role => random_act(now, role, edit rng))
 }
 
 // The mind that a creature has after these turns.

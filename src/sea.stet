@@ -76,6 +76,8 @@ pub fn Cell.muffled_distance(self, other: Cell) -> Int {
 
 // The cells that are at most `radius` steps away, including this one.
 pub fn Cell.within(self, radius: Int) -> List<Cell> {
+  claim every cell: Cell { result.has(cell) == (@distance(cell) <= radius) } by { cells_has(cell) }
+
   cells.filter(cell => @distance(cell) <= radius)
 }
 
