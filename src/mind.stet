@@ -1,6 +1,6 @@
 // All that one creature knows. A mind is built from its own percepts, and never sees the world.
-import ./chart { Chart }
-import ./creatures { Role }
+import ./chart { Chart, Step }
+import ./creatures { Role, Trio }
 import ./percept { Percept }
 import ./sea { Cell, Turn }
 import ./trust { Trust }
@@ -18,8 +18,30 @@ pub type Mind {
   pub readonly last_felt_hunter: Turn? = none,
   pub readonly trust: Trust?,  // Only the squid has any.
 }
+  claim @charts.size == 2 and @charts[0].subject != @charts[1].subject
+  claim every held in @charts { held.subject != @latest.footing.role }
+  claim @plankton.size == sea.cell_count
+
+// Neither chart rules out these places.
+pub spec fn Mind.allows(self, places: Trio<Cell>) -> Bool {
+  every held in @charts { held.allows(places.of(held.subject)) }
+}
+
+// The mind remembers the mouthfuls that the percept shows in this cell.
+pub spec fn Mind.has_noted(self, seen: Percept, cell: Cell) -> Bool {
+  any shown in seen.plankton { shown.0 == cell and shown.1 == @plankton[cell.index()] }
+}
 
 pub fn at_dusk(seen: Percept, trust_level: trust.Level) -> Mind {
+  claim result.latest == seen
+  claim every held in result.charts {
+    every cell: Cell {
+      held.allows(cell) == (cell.layer() == held.subject.home and cell.distance(seen.place()) >= 9)
+    }
+  }
+
+  claim every shown in seen.plankton { result.has_noted(seen, shown.0) }
+
   var mind = Mind {
     latest: seen,
     charts: seen.role().others().map(other => chart.at_dusk(other, seen.place())),
@@ -56,10 +78,35 @@ fn Mind.lures(self, subject: Role) -> List<Cell> {
 pub fn Mind.forecast(self, subject: Role) -> Chart { @chart(subject).forecast(@lures(subject)) }
 
 fn Mind.note_plankton(edit self, seen: Percept) {
-  for (cell, mouthfuls) in seen.plankton { @plankton[cell.index()] = mouthfuls }
+  claim every shown in seen.plankton { @has_noted(seen, shown.0) }
+
+  for done, (cell, mouthfuls) in seen.plankton {
+    invariant @plankton.size == sea.cell_count
+    invariant every shown in seen.plankton[..done] { @has_noted(seen, shown.0) }
+
+    @plankton[cell.index()] = mouthfuls
+  }
+}
+
+// The other two could have taken these steps from these places, and that would have felt like this.
+pub spec fn Mind.admits(self, from: Trio<Cell>, steps: Trio<Step>, seen: Percept) -> Bool {
+  (first, second) = (@charts[0].subject, @charts[1].subject)
+  @charts[0].admits(from.of(first), steps.of(first), seen)
+    and @charts[1].admits(from.of(second), steps.of(second), seen)
+    and seen.felt_ripple == (steps.of(first).ripples(seen) or steps.of(second).ripples(seen))
 }
 
 fn Mind.chart_after(self, before: Chart, seen: Percept) -> Chart {
+  claim result.subject == before.subject
+  claim every from: Trio<Cell> {
+    every steps: Trio<Step> {
+      if (identical(before, @charts[0]) or identical(before, @charts[1]))
+          and @admits(from, steps, seen) {
+        result.allows(steps.of(before.subject).to)
+      }
+    }
+  }
+
   third =
     @charts.first_where(each => each.subject != before.subject) else panic("there are two charts")
   alibi = if seen.felt_ripple { third.chance_of_ripple(seen, @lures(third.subject)) } else { 0.0 }
@@ -74,6 +121,19 @@ fn Mind.chart_after(self, before: Chart, seen: Percept) -> Chart {
 }
 
 pub fn Mind.learn(edit self, seen: Percept) {
+  require seen.role() == @role()
+
+  claim @latest == seen
+  claim every from: Trio<Cell> {
+    every steps: Trio<Step> {
+      if (old self).admits(from, steps, seen) {
+        every held in @charts { held.allows(steps.of(held.subject).to) }
+      }
+    }
+  }
+
+  claim every shown in seen.plankton { @has_noted(seen, shown.0) }
+
   @charts = @charts.map(before => @chart_after(before, seen))
   @note_plankton(seen)
   if seen.flash is some(site) { @last_flash = Flash { turn: seen.turn, site } }

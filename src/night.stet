@@ -1,8 +1,10 @@
 // One game, from dusk to its ending. It passes each mind its own percepts, and keeps every turn.
 import random
+import ./chart { Step }
 import ./creatures { Action, Role, Trio, trio }
 import ./instinct { Instinct }
 import ./mind { Mind }
+import ./sea { Cell }
 import ./senses
 import ./trust
 import ./world { Ending, World }
@@ -14,15 +16,41 @@ pub fn Frame.trust(self) -> read trust.Trust {
   @minds.squid.trust else panic("the squid has trust")
 }
 
+// The creature has sensed this very sea, and neither of its charts rules out the truth. Wherever
+// there's light, the plankton that it remembers is what's really there.
+pub spec fn is_faithful(known: Mind, truth: World, role: Role) -> Bool {
+  known.latest == senses.perceive(truth, role)
+    and known.allows(truth.places())
+    and every cell: Cell {
+      if truth.flash is some(site) and site.distance(cell) <= 3 {
+        known.plankton[cell.index()] == truth.plankton[cell.index()]
+      }
+    }
+}
+
+pub spec fn Frame.is_faithful(self) -> Bool {
+  every role: Role { is_faithful(@minds.of(role), @truth, role) }
+}
+
 pub type Night {
   pub readonly past: List<Frame> = [],
   pub readonly now: Frame,
   instincts: Trio<Instinct>,
 }
+  claim @now.is_faithful() and @now.truth.turn == @past.size
+  claim every turn, frame in @past { frame.is_faithful() and frame.truth.turn == turn }
+
+fn mind_at_dusk(truth: World, role: Role, trust_level: trust.Level) -> Mind {
+  claim if world.are_starting_places(truth.places()) and truth.flash is none {
+    is_faithful(result, truth, role)
+  }
+
+  mind.at_dusk(senses.perceive(truth, role), trust_level)
+}
 
 pub fn at_dusk(edit rng: random.Rng, trust_level: trust.Level) -> Night {
   truth = world.at_dusk(edit rng)
-  minds = trio(role => mind.at_dusk(senses.perceive(truth, role), trust_level))
+  minds = trio(role => mind_at_dusk(truth, role, trust_level))
   Night {
     now: Frame { actions: trio(_ => Action.rest), truth, minds },
     instincts: trio(_ => Instinct.new(random.new(rng.next()))),
@@ -40,15 +68,56 @@ pub fn Night.choose(edit self, role: Role) -> Action {
   @instincts.of(role).choose(@now.minds.of(role))
 }
 
+// What a creature knows after the turn that led to this sea.
+fn mind_after(before: Mind, truth: World, role: Role) -> Mind {
+  claim every earlier: World {
+    if is_faithful(before, earlier, role) and follows(earlier, truth) {
+      is_faithful(result, truth, role)
+    }
+  } by {
+    real_steps_are_admitted(before, earlier, truth, role)
+  }
+
+  var known = before
+  known.learn(senses.perceive(truth, role))
+  known
+}
+
+spec fn steps_into(truth: World) -> Trio<Step> {
+  Trio {
+    jellyfish: Step { to: truth.place(:jellyfish), wake: truth.wakes.jellyfish },
+    hunter: Step { to: truth.place(:hunter), wake: truth.wakes.hunter },
+    squid: Step { to: truth.place(:squid), wake: truth.wakes.squid },
+  }
+}
+
+spec fn follows(earlier: World, truth: World) -> Bool {
+  every role: Role {
+    chart.can_take(role, earlier.place(role), steps_into(truth).of(role))
+  }
+}
+
+proof fn real_steps_are_admitted(known: Mind, earlier: World, truth: World, role: Role) {
+  claim if is_faithful(known, earlier, role) and follows(earlier, truth) {
+    known.admits(earlier.places(), steps_into(truth), senses.perceive(truth, role))
+  }
+}
+
 fn Night.advance(edit self, actions: Trio<Action>) {
   truth = @now.truth.after(actions)
-  var minds = @now.minds
-  for role in Role.all { minds.of(role).learn(senses.perceive(truth, role)) }
+  prove follows(@now.truth, truth)
+  minds = trio(role => mind_after(@now.minds.of(role), truth, role))
   @past.push(replace(edit @now, Frame { actions, truth, minds }))
 }
 
 // Plays a turn in which `player` takes this action, and the computer plays the other two.
 pub fn Night.play(edit self, player: Role, action: Action) {
+  // The frame that the choices were made from is kept as it was, and so are all before it.
+  claim identical(@past, old @past + [old @now])
+
+  // The sea moves only by the rules, and by the actions that are recorded.
+  claim @now.truth == (old @now.truth).after(@now.actions) and @now.actions.of(player) == action
+
   actions = trio(role => if role == player { action } else { @choose(role) })
   @advance(actions)
 }

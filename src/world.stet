@@ -27,8 +27,19 @@ pub data World {
   was_bitten: Bool = false,
 }
 
+pub spec fn are_starting_places(places: Trio<Cell>) -> Bool {
+  places.jellyfish.layer() == :midnight
+    and places.hunter.layer() == :twilight
+    and places.squid.layer() == :abyss
+    and places.jellyfish.distance(places.hunter) >= 9
+    and places.jellyfish.distance(places.squid) >= 9
+    and places.hunter.distance(places.squid) >= 9
+}
+
 // Puts each creature in its home layer, well away from the others.
 fn starting_places(edit rng: random.Rng) -> Trio<Cell> {
+  claim are_starting_places(result)
+
   loop {
     places = trio(role => rng.choice(role.home.cells()) else panic("every layer has cells"))
     is_spread_out = Role.all.all(
@@ -41,6 +52,9 @@ fn starting_places(edit rng: random.Rng) -> Trio<Cell> {
 }
 
 pub fn at_dusk(edit rng: random.Rng) -> World {
+  claim are_starting_places(result.places())
+  claim result.turn == 0 and result.flash is none and result.ending() is none
+
   var plankton: Plankton = [0; sea.cell_count]
   for layer in Layer.all {
     for cell in rng.sample(layer.cells(), layer.blooms) {
@@ -56,6 +70,8 @@ pub fn at_dusk(edit rng: random.Rng) -> World {
 }
 
 pub fn World.place(self, role: Role) -> Cell { @bodies.of(role).place }
+
+pub fn World.places(self) -> Trio<Cell> { trio(role => @place(role)) }
 
 fn World.are_touching(self, a: Role, b: Role) -> Bool { @place(a).distance(@place(b)) <= reach }
 
