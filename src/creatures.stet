@@ -17,6 +17,9 @@ pub table Role | letter: Str | home: Layer | speed: Int | hearing: Int | first_e
   squid     | "S" | :abyss    | 3 | 2 | 8 | 8
 }
 
+// The claims about speed would hold for any numbers in the table, so this pins them down.
+claim Role.jellyfish.speed == 1 and Role.hunter.speed == 2 and Role.squid.speed == 3
+
 pub fn Role.others(self) -> List<Role> { Role.all.filter(role => role != self) }
 
 // One value for each creature.

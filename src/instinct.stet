@@ -19,6 +19,8 @@ pub fn Instinct.new(take dice: random.Rng) -> Instinct {
 }
 
 pub fn Instinct.choose(edit self, mind: Mind) -> Action {
+  claim mind.latest.footing.refusal(result) is none
+
   match mind.role() {
     :jellyfish => if @wants_to_flash(mind) { :flash } else { @forage(mind) }
     :hunter => @stalk(mind)
@@ -32,8 +34,12 @@ fn destination(mind: Mind, action: Action) -> Cell {
 
 // Picks the best way to move or rest. The dice settle close calls, so that it can't be predicted.
 fn Instinct.best_move(edit self, mind: Mind, score: fn(Cell) -> F64, thrift: F64) -> Action {
+  claim can(mind, result)
+
   var best = Action.rest, best_score = -F64.infinity()
   for action in mind.options() {
+    invariant can(mind, best)
+
     if action is :graze | :flash { continue }
     cost = F64(mind.latest.footing.body.cost(action))
     total = score(destination(mind, action)) - thrift * cost + 0.05 * @dice.float()

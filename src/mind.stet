@@ -144,6 +144,8 @@ pub fn Mind.learn(edit self, seen: Percept) {
 
 // Every action that the creature may take now.
 pub fn Mind.options(self) -> List<creatures.Action> {
+  claim every action in result { @latest.footing.refusal(action) is none }
+
   moves: List<creatures.Action> = @place().within(@role().speed).map(to => :move(to))
   (moves + [:rest, :graze, :flash]).filter(action => @latest.footing.refusal(action) is none)
 }

@@ -49,6 +49,8 @@ fn mind_at_dusk(truth: World, role: Role, trust_level: trust.Level) -> Mind {
 }
 
 pub fn at_dusk(edit rng: random.Rng, trust_level: trust.Level) -> Night {
+  claim result.ending() is none
+
   truth = world.at_dusk(edit rng)
   minds = trio(role => mind_at_dusk(truth, role, trust_level))
   Night {
@@ -65,6 +67,8 @@ pub fn Night.frame(self, turn: Int) -> read Frame {
 
 // What the computer would do in this role.
 pub fn Night.choose(edit self, role: Role) -> Action {
+  claim @now.truth.footing(role).refusal(result) is none
+
   @instincts.of(role).choose(@now.minds.of(role))
 }
 
@@ -104,6 +108,8 @@ proof fn real_steps_are_admitted(known: Mind, earlier: World, truth: World, role
 }
 
 fn Night.advance(edit self, actions: Trio<Action>) {
+  proved require @now.truth.allows(actions)
+
   truth = @now.truth.after(actions)
   prove follows(@now.truth, truth)
   minds = trio(role => mind_after(@now.minds.of(role), truth, role))
@@ -112,6 +118,8 @@ fn Night.advance(edit self, actions: Trio<Action>) {
 
 // Plays a turn in which `player` takes this action, and the computer plays the other two.
 pub fn Night.play(edit self, player: Role, action: Action) {
+  proved require @ending() is none and @now.truth.footing(player).refusal(action) is none
+
   // The frame that the choices were made from is kept as it was, and so are all before it.
   claim identical(@past, old @past + [old @now])
 

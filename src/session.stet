@@ -19,6 +19,8 @@ type Stage = in_the_dark(last_choice: Choice?) | revealed(shown_turn: Int)
 type Game { player: Role, night: Night, stage: Stage = :in_the_dark(none) }
 
 pub type Session { rng: random.Rng, game: Game? = none, pub readonly is_over: Bool = false }
+  // A night that has ended is always revealed.
+  claim if @game is some(game) and game.stage is :in_the_dark(_) { game.night.ending() is none }
 
 pub fn Session.new(seed: Int) -> Session { Session { rng: random.new(seed) } }
 
@@ -54,6 +56,8 @@ fn Game.action_for(edit self, choice: Choice) -> Action {
 }
 
 fn Game.take_turn(edit self, choice: Choice) -> Text {
+  proved require @night.ending() is none
+
   action = @action_for(choice) catch e {
     return match e {
       orders.OutOfBounds(_) => "The sea ends there."
@@ -70,6 +74,8 @@ fn Game.take_turn(edit self, choice: Choice) -> Text {
 }
 
 fn Game.respond_in_the_dark(edit self, words: [Str], last_choice: Choice?) -> Text {
+  proved require @night.ending() is none
+
   match words {
     [] => @take_turn(last_choice else return "There's no order to repeat yet.")
     ["auto"] => @take_turn(:auto)

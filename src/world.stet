@@ -118,6 +118,7 @@ fn body_after(role: Role, body: Body, action: Action) -> Body {
 // Plays one turn. All three act at once, and then the predators take what's in reach.
 pub fn World.after(self, actions: Trio<Action>) -> World {
   require @allows(actions)
+  proved require @allows(actions)
 
   claim result.turn == @turn + 1
   claim every role: Role { result.place(role).distance(@place(role)) <= role.speed }
@@ -132,6 +133,22 @@ pub fn World.after(self, actions: Trio<Action>) -> World {
   claim every role: Role {
     if result.place(role).distance(@place(role)) > 1 {
       result.bodies.of(role).energy <= @bodies.of(role).energy - 2
+    }
+  }
+
+  // Nobody spends energy that it doesn't have, and only food or a predator's rest brings any in.
+  claim if result.flash is not none { @bodies.jellyfish.energy >= 3 }
+  claim every role: Role {
+    if result.place(role).distance(@place(role)) > 1 { @bodies.of(role).energy >= 2 }
+  }
+
+  claim every role: Role {
+    if result.bodies.of(role).energy > @bodies.of(role).energy {
+      if role == :jellyfish {
+        result.plankton[@place(role).index()] == @plankton[@place(role).index()] - 1
+      } else {
+        actions.of(role) == :rest
+      }
     }
   }
 
