@@ -21,6 +21,7 @@ pub type Mind {
   claim @charts.size == 2 and @charts[0].subject != @charts[1].subject
   claim every held in @charts { held.subject != @latest.footing.role }
   claim @plankton.size == sea.cell_count
+  claim (@trust is not none) == (@latest.footing.role == :squid)
 
 // Neither chart rules out these places.
 pub spec fn Mind.allows(self, places: Trio<Cell>) -> Bool {
@@ -34,6 +35,7 @@ pub spec fn Mind.has_noted(self, seen: Percept, cell: Cell) -> Bool {
 
 pub fn at_dusk(seen: Percept, trust_level: trust.Level) -> Mind {
   claim result.latest == seen
+  claim if result.trust is some(held) { held.level == trust_level and held.alarms.is_empty() }
   claim every held in result.charts {
     every cell: Cell {
       held.allows(cell) == (cell.layer() == held.subject.home and cell.distance(seen.place()) >= 9)
@@ -124,6 +126,7 @@ pub fn Mind.learn(edit self, seen: Percept) {
   require seen.role() == @role()
 
   claim @latest == seen
+  claim if old @trust is some(held) { @trust == held.having_learned(seen) }
   claim every from: Trio<Cell> {
     every steps: Trio<Step> {
       if (old self).admits(from, steps, seen) {

@@ -4,6 +4,7 @@ import ./chart { Step }
 import ./creatures { Action, Role, Trio, trio }
 import ./instinct { Instinct }
 import ./mind { Mind }
+import ./percept
 import ./sea { Cell }
 import ./senses
 import ./trust
@@ -32,6 +33,12 @@ pub spec fn Frame.is_faithful(self) -> Bool {
   every role: Role { is_faithful(@minds.of(role), @truth, role) }
 }
 
+// There was such a flash, and the squid knows truly whether the hunter was in its light.
+pub spec fn is_real(alarm: trust.Alarm, truth: World) -> Bool {
+  truth.flash == alarm.site
+    and alarm.showed_hunter == (alarm.site.distance(truth.place(:hunter)) <= 3)
+}
+
 pub type Night {
   pub readonly past: List<Frame> = [],
   pub readonly now: Frame,
@@ -39,6 +46,9 @@ pub type Night {
 }
   claim @now.is_faithful() and @now.truth.turn == @past.size
   claim every turn, frame in @past { frame.is_faithful() and frame.truth.turn == turn }
+  claim every alarm in @now.trust().alarms {
+    0 <= alarm.turn <= @past.size and is_real(alarm, @frame(alarm.turn).truth)
+  }
 
 fn mind_at_dusk(truth: World, role: Role, trust_level: trust.Level) -> Mind {
   claim if world.are_starting_places(truth.places()) and truth.flash is none {
@@ -50,6 +60,7 @@ fn mind_at_dusk(truth: World, role: Role, trust_level: trust.Level) -> Mind {
 
 pub fn at_dusk(edit rng: random.Rng, trust_level: trust.Level) -> Night {
   claim result.ending() is none
+  claim result.now.trust().level == trust_level
 
   truth = world.at_dusk(edit rng)
   minds = trio(role => mind_at_dusk(truth, role, trust_level))
@@ -82,6 +93,10 @@ fn mind_after(before: Mind, truth: World, role: Role) -> Mind {
     real_steps_are_admitted(before, earlier, truth, role)
   }
 
+  claim if before.trust is some(held) {
+    result.trust == held.having_learned(senses.perceive(truth, role))
+  }
+
   var known = before
   known.learn(senses.perceive(truth, role))
   known
@@ -107,24 +122,56 @@ proof fn real_steps_are_admitted(known: Mind, earlier: World, truth: World, role
   }
 }
 
+// There was a flash in this turn, at most five turns ago, and the squid is now this close to it.
+spec fn Night.is_squid_near_flash(self, turn: Int, distance: Int) -> Bool {
+  0 <= turn <= @past.size <= turn + 5
+    and @frame(turn).truth.flash is some(site)
+    and @now.truth.place(:squid).distance(site) <= distance
+}
+
 fn Night.advance(edit self, actions: Trio<Action>) {
   proved require @now.truth.allows(actions)
+
+  // The frame that the choices were made from is kept as it was, and so are all before it.
+  claim identical(@past, old @past + [old @now])
+
+  // The sea moves only by the rules, and by the actions that are recorded.
+  claim @now.truth == (old @now.truth).after(actions) and @now.actions == actions
+
+  // The squid's trust moves only by what it senses.
+  claim @now.trust() == (old @now).trust().having_learned(senses.perceive(@now.truth, :squid))
+
+  // It rises only if the squid is really at the scene of a recent flash, and senses the hunter.
+  claim if @now.trust().level > (old @now).trust().level {
+    senses.perceive(@now.truth, :squid).contacts.hunter != :nothing
+      and any turn in 0..=@past.size { @is_squid_near_flash(turn, 3) }
+  }
+
+  // An honest alarm never lowers it. That takes a flash whose light really had no hunter in it.
+  claim if @now.trust().level < (old @now).trust().level {
+    any turn in 0..=@past.size {
+      @is_squid_near_flash(turn, 1)
+        and not percept.is_lit(@frame(turn).truth.flash, @frame(turn).truth.place(:hunter))
+    }
+  }
 
   truth = @now.truth.after(actions)
   prove follows(@now.truth, truth)
   minds = trio(role => mind_after(@now.minds.of(role), truth, role))
   @past.push(replace(edit @now, Frame { actions, truth, minds }))
+  spec seen = senses.perceive(truth, :squid)
+  prove @now.trust() == (old @now).trust().having_learned(seen)
+  prove every alarm in @now.trust().alarms {
+    (if trust.is_at_hand(alarm, seen, 3) { @is_squid_near_flash(alarm.turn, 3) })
+      and (if trust.is_at_hand(alarm, seen, 1) { @is_squid_near_flash(alarm.turn, 1) })
+  }
 }
 
 // Plays a turn in which `player` takes this action, and the computer plays the other two.
 pub fn Night.play(edit self, player: Role, action: Action) {
   proved require @ending() is none and @now.truth.footing(player).refusal(action) is none
 
-  // The frame that the choices were made from is kept as it was, and so are all before it.
-  claim identical(@past, old @past + [old @now])
-
-  // The sea moves only by the rules, and by the actions that are recorded.
-  claim @now.truth == (old @now.truth).after(@now.actions) and @now.actions.of(player) == action
+  claim identical(@past, old @past + [old @now]) and @now.actions.of(player) == action
 
   actions = trio(role => if role == player { action } else { @choose(role) })
   @advance(actions)

@@ -102,8 +102,15 @@ fn Game.respond_in_review(edit self, words: [Str], shown_turn: Int) -> Text {
   "The night is over. Its turns run from 0, for dusk, to {last_turn}."
 }
 
+// The level that the squid has reached, which it takes into the next night.
+spec fn Session.trust_level(self) -> Int {
+  if @game is some(game) { game.night.now.trust().level } else { 4 }
+}
+
 // Begins a night, and returns its opening lines. The squid keeps its trust from the night before.
 pub fn Session.begin(edit self, player: Role) -> Text {
+  claim @trust_level() == (old self).trust_level()
+
   trust_level = if @game is some(last) { last.night.now.trust().level } else { trust.first_level }
   game = Game { player, night: night.at_dusk(edit @rng, trust_level) }
   dusk = "Dusk falls. The squid's trust in alarms is {trust_level} out of {trust.highest}."
@@ -121,6 +128,9 @@ pub fn Session.prompt(self) -> Text {
 }
 
 pub fn Session.respond(edit self, line: Str) -> Text {
+  // Only a turn of play can change the squid's trust.
+  claim @trust_level() == (old self).trust_level() or Night.play called
+
   lowered = line.lower_ascii()
   words = lowered.words().list()
   if words is ["help" | "?"] { return guide.help }

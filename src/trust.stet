@@ -72,11 +72,13 @@ fn new_alarms(seen: Percept) -> List<Alarm> {
   [Alarm { turn: seen.turn, site, showed_hunter }]
 }
 
-// The alarm is recent and not yet judged, and the squid is within this distance of it.
+// The alarm is recent, and the squid is within this distance of it.
+pub spec fn is_at_hand(alarm: Alarm, seen: Percept, distance: Int) -> Bool {
+  seen.turn - alarm.turn <= 5 and seen.place().distance(alarm.site) <= distance
+}
+
 spec fn is_attended(alarm: Alarm, seen: Percept, distance: Int) -> Bool {
-  alarm.verdict is none
-    and seen.turn - alarm.turn <= 5
-    and seen.place().distance(alarm.site) <= distance
+  alarm.verdict is none and is_at_hand(alarm, seen, distance)
 }
 
 // The squid feels the hunter's wake, or knows that it's in or beside the alarm's light.
@@ -158,4 +160,25 @@ pub fn Trust.learn(edit self, seen: Percept) {
   prove change == borne_out - 2 * found_false
   @level = (@level + change).clamp(0, highest)
   @alarms = alarms.map(alarm => Alarm { ..alarm, verdict: alarm.verdict else judge(alarm, seen) })
+}
+
+// Lets other modules' claims name what `learn` does.
+pub fn Trust.having_learned(self, seen: Percept) -> Trust {
+  claim if result.level > @level {
+    any alarm in result.alarms { is_at_hand(alarm, seen, 3) }
+  }
+
+  claim if result.level < @level {
+    any alarm in result.alarms { is_at_hand(alarm, seen, 1) and not alarm.showed_hunter }
+  }
+
+  var after = self
+  after.learn(seen)
+  prove every index, alarm in @alarms + new_alarms(seen) {
+    after.alarms[index].site == alarm.site
+      and after.alarms[index].turn == alarm.turn
+      and after.alarms[index].showed_hunter == alarm.showed_hunter
+  }
+
+  after
 }
