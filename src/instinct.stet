@@ -18,14 +18,18 @@ pub fn Instinct.new(take dice: random.Rng) -> Instinct {
   Instinct { dice, nerve }
 }
 
-pub fn Instinct.choose(edit self, mind: Mind) -> Action {
-  claim mind.latest.footing.refusal(result) is none
+// The action, and the instinct as it is after rolling its dice.
+pub fn Instinct.choice(self, mind: Mind) -> (Action, Instinct) {
+  claim mind.latest.footing.refusal(result.0) is none
 
-  match mind.role() {
-    :jellyfish => if @wants_to_flash(mind) { :flash } else { @forage(mind) }
-    :hunter => @stalk(mind)
-    :squid => @prowl(mind)
+  var after = self
+  action: Action = match mind.role() {
+    :jellyfish => if @wants_to_flash(mind) { :flash } else { after.forage(mind) }
+    :hunter => after.stalk(mind)
+    :squid => after.prowl(mind)
   }
+
+  (action, after)
 }
 
 fn destination(mind: Mind, action: Action) -> Cell {

@@ -145,6 +145,12 @@ pub fn Mind.learn(edit self, seen: Percept) {
   @latest = seen
 }
 
+pub fn Mind.having_learned(self, seen: Percept) -> Mind {
+  var after = self
+  after.learn(seen)
+  after
+}
+
 // Every action that the creature may take now.
 pub fn Mind.options(self) -> List<creatures.Action> {
   claim every action in result { @latest.footing.refusal(action) is none }

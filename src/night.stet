@@ -79,8 +79,18 @@ pub fn Night.frame(self, turn: Int) -> read Frame {
 // What the computer would do in this role.
 pub fn Night.choose(edit self, role: Role) -> Action {
   claim @now.truth.footing(role).refusal(result) is none
+  claim identical(@now, old @now) and identical(@past, old @past)
+  claim identical(
+    (result, @instincts.of(role)),
+    (old @instincts).of(role).choice(@now.minds.of(role)),
+  )
+  claim every other: Role {
+    other == role or identical(@instincts.of(other), (old @instincts).of(other))
+  }
 
-  @instincts.of(role).choose(@now.minds.of(role))
+  (action, after) = @instincts.of(role).choice(@now.minds.of(role))
+  @instincts.of(role) = after
+  action
 }
 
 // What a creature knows after the turn that led to this sea.
@@ -97,9 +107,9 @@ fn mind_after(before: Mind, truth: World, role: Role) -> Mind {
     result.trust == held.having_learned(senses.perceive(truth, role))
   }
 
-  var known = before
-  known.learn(senses.perceive(truth, role))
-  known
+  claim identical(result, before.having_learned(senses.perceive(truth, role)))
+
+  before.having_learned(senses.perceive(truth, role))
 }
 
 spec fn steps_into(truth: World) -> Trio<Step> {
@@ -138,6 +148,13 @@ fn Night.advance(edit self, actions: Trio<Action>) {
   // The sea moves only by the rules, and by the actions that are recorded.
   claim @now.truth == (old @now.truth).after(actions) and @now.actions == actions
 
+  claim every role: Role {
+    identical(
+      @now.minds.of(role),
+      (old @now).minds.of(role).having_learned(senses.perceive(@now.truth, role)),
+    )
+  }
+
   // The squid's trust moves only by what it senses.
   claim @now.trust() == (old @now).trust().having_learned(senses.perceive(@now.truth, :squid))
 
@@ -167,12 +184,68 @@ fn Night.advance(edit self, actions: Trio<Action>) {
   }
 }
 
+pub spec fn Night.accepts(self, player: Role, action: Action) -> Bool {
+  @ending() is none and @now.truth.footing(player).refusal(action) is none
+}
+
 // Plays a turn in which `player` takes this action, and the computer plays the other two.
 pub fn Night.play(edit self, player: Role, action: Action) {
-  proved require @ending() is none and @now.truth.footing(player).refusal(action) is none
+  proved require @accepts(player, action)
 
   claim identical(@past, old @past + [old @now]) and @now.actions.of(player) == action
 
+  // The computer chooses from a creature's own mind and dice, and a mind learns only its own
+  // percept.
+  claim identical(@instincts.of(player), (old @instincts).of(player))
+  claim every role: Role {
+    role == player
+      or identical(
+        (@now.actions.of(role), @instincts.of(role)),
+        (old @instincts).of(role).choice((old @now).minds.of(role)),
+      )
+  }
+
+  claim every role: Role {
+    identical(
+      @now.minds.of(role),
+      (old @now).minds.of(role).having_learned(senses.perceive(@now.truth, role)),
+    )
+  }
+
   actions = trio(role => if role == player { action } else { @choose(role) })
   @advance(actions)
+}
+
+// The creature has the same mind and the same dice in both nights. All else may differ.
+pub spec fn are_alike_for(role: Role, a: Night, b: Night) -> Bool {
+  identical(a.now.minds.of(role), b.now.minds.of(role))
+    and identical(a.instincts.of(role), b.instincts.of(role))
+}
+
+pub spec fn feel_the_same(role: Role, a: Night, b: Night) -> Bool {
+  senses.perceive(a.now.truth, role) == senses.perceive(b.now.truth, role)
+}
+
+// Nobody cheats. In two nights that are alike for a creature, the computer makes the same choice
+// for it, whatever the player does. If that turn feels the same too, the nights are still alike, so
+// this goes on for as long as they do. It's here to be proved, and nothing calls it.
+pub fn the_computer_acts_only_on_what_it_senses(
+  edit a: Night,
+  edit b: Night,
+  role: Role,
+  player: Role,
+  in_a: Action,
+  in_b: Action,
+) -> ProofOnly<Bool> {
+  proved require are_alike_for(role, a, b) and role != player
+  proved require a.accepts(player, in_a) and b.accepts(player, in_b)
+
+  claim result
+
+  a.play(player, in_a)
+  b.play(player, in_b)
+  proof_only(
+    a.now.actions.of(role) == b.now.actions.of(role)
+      and (are_alike_for(role, a, b) or not feel_the_same(role, a, b))
+  )
 }

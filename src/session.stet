@@ -48,6 +48,8 @@ fn Game.lift_the_dark(edit self, outcome: Str) -> Text {
 }
 
 fn Game.action_for(edit self, choice: Choice) -> Action {
+  claim identical(@night.now, old @night.now) and identical(@night.past, old @night.past)
+
   :order(order) = choice else return @night.choose(@player)
   footing = @night.now.minds.of(@player).latest.footing
   action = order.action(@player, footing.body.place)
@@ -57,6 +59,9 @@ fn Game.action_for(edit self, choice: Choice) -> Action {
 
 fn Game.take_turn(edit self, choice: Choice) -> Text {
   proved require @night.ending() is none
+
+  claim if @stage is :in_the_dark(_) { @night.ending() is none }
+  claim identical(@night.now, old @night.now) or Night.play called
 
   action = @action_for(choice) catch e {
     return match e {
@@ -75,6 +80,9 @@ fn Game.take_turn(edit self, choice: Choice) -> Text {
 
 fn Game.respond_in_the_dark(edit self, words: [Str], last_choice: Choice?) -> Text {
   proved require @night.ending() is none
+
+  claim if @stage is :in_the_dark(_) { @night.ending() is none }
+  claim identical(@night.now, old @night.now) or Night.play called
 
   match words {
     [] => @take_turn(last_choice else return "There's no order to repeat yet.")
