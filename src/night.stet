@@ -61,6 +61,12 @@ fn mind_at_dusk(truth: World, role: Role, trust_level: trust.Level) -> Mind {
 pub fn at_dusk(edit rng: random.Rng, trust_level: trust.Level) -> Night {
   claim result.ending() is none
   claim result.now.trust().level == trust_level
+  claim every role: Role {
+    identical(
+      result.now.minds.of(role),
+      mind.at_dusk(senses.perceive(result.now.truth, role), trust_level),
+    )
+  }
 
   truth = world.at_dusk(edit rng)
   minds = trio(role => mind_at_dusk(truth, role, trust_level))
@@ -214,6 +220,21 @@ pub fn Night.play(edit self, player: Role, action: Action) {
 
   actions = trio(role => if role == player { action } else { @choose(role) })
   @advance(actions)
+}
+
+// The creature has learned its own percept and nothing else, and has rolled its dice only to
+// choose.
+pub spec fn Night.has_followed(self, before: Night, role: Role, has_chosen: Bool) -> Bool {
+  known = before.now.minds.of(role)
+  identical(@now.minds.of(role), known.having_learned(senses.perceive(@now.truth, role)))
+    and identical(
+      @instincts.of(role),
+      if has_chosen {
+        before.instincts.of(role).choice(known).1
+      } else {
+        before.instincts.of(role)
+      },
+    )
 }
 
 // The creature has the same mind and the same dice in both nights. All else may differ.

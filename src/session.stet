@@ -2,6 +2,7 @@
 import random
 import ./creatures { Action, Role }
 import ./guide
+import ./mind { Mind }
 import ./night { Night }
 import ./orders { Order }
 import ./picture
@@ -11,6 +12,8 @@ import ./view
 
 // `auto` leaves the choice to the creature's instinct.
 type Choice = auto | order(Order)
+
+type Ruling = allowed(Action) | refused(Text)
 
 // Nothing but the player's own mind is shown until the stage is `revealed`, and there's no way
 // back.
@@ -36,64 +39,84 @@ fn role_for_next_night(words: [Str], last_role: Role) -> Role? {
   }
 }
 
-fn Game.screen(self) -> Text {
-  mind = @night.now.minds.of(@player)
-  "{view.maps(mind)}\n\n{view.status(mind)}"
-}
+fn Game.mind(self) -> read Mind { @night.now.minds.of(@player) }
 
 fn Game.lift_the_dark(edit self, outcome: Str) -> Text {
+  claim @stage is :revealed(_)
+
   last_turn = @night.past.size
   @stage = :revealed(last_turn)
   "\n{review.maps(@night, last_turn)}\n\n{review.alarms(@night)}\n\n{outcome}"
 }
 
-fn Game.action_for(edit self, choice: Choice) -> Action {
-  claim identical(@night.now, old @night.now) and identical(@night.past, old @night.past)
+// It's given only the player's mind, so that a refusal can't give anything away.
+fn ruling(order: Order, known: Mind) -> Ruling {
+  claim if result is :allowed(action) { known.latest.footing.refusal(action) is none }
 
-  :order(order) = choice else return @night.choose(@player)
-  footing = @night.now.minds.of(@player).latest.footing
-  action = order.action(@player, footing.body.place)
-  if footing.refusal(action) is some(refusal) { fail refusal }
-  action
+  action = order.action(known.role(), known.place()) catch _ {
+    return :refused("The sea ends there.")
+  }
+
+  if known.latest.footing.refusal(action) is some(refusal) { return :refused(refusal.message) }
+  :allowed(action)
+}
+
+spec fn Game.has_played(self, before: Game, choice: Choice) -> Bool {
+  @stage == :in_the_dark(choice) and @night.has_followed(before.night, @player, choice is :auto)
 }
 
 fn Game.take_turn(edit self, choice: Choice) -> Text {
-  proved require @night.ending() is none
+  proved require @stage is :in_the_dark(_) and @night.ending() is none
 
-  claim if @stage is :in_the_dark(_) { @night.ending() is none }
+  claim @player == old @player
+  claim if choice is :order(order) and ruling(order, (old self).mind()) is :refused(why) {
+    result == why and identical(self, old self)
+  } else {
+    @stage is :revealed(_)
+      or (result == view.turn((old self).mind(), @mind()) and @has_played(old self, choice))
+  }
+
+  claim (@stage is :in_the_dark(_)) == (@night.ending() is none)
   claim identical(@night.now, old @night.now) or Night.play called
 
-  action = @action_for(choice) catch e {
-    return match e {
-      orders.OutOfBounds(_) => "The sea ends there."
-      creatures.Refusal(refusal) => refusal.message
+  action = match choice {
+    :auto => @night.choose(@player)
+    :order(order) => match ruling(order, @mind()) {
+      :allowed(allowed) => allowed
+      :refused(why) => return why
     }
   }
 
   @stage = :in_the_dark(choice)
+  before = copy @mind()
   @night.play(@player, action)
   if @night.ending() is some(ending) { return @lift_the_dark(review.outcome(ending, @player)) }
 
-  before = @night.frame(@night.past.size - 1).minds.of(@player)
-  "\n{@screen()}\n{view.news(before, @night.now.minds.of(@player))}"
+  view.turn(before, @mind())
 }
 
 fn Game.respond_in_the_dark(edit self, words: [Str], last_choice: Choice?) -> Text {
-  proved require @night.ending() is none
+  proved require @stage is :in_the_dark(_) and @night.ending() is none
 
+  // The dark lifts only when the night has ended, or the player gives it up.
+  claim if @stage is :revealed(_) { @night.ending() is not none or words is ["reveal"] }
   claim if @stage is :in_the_dark(_) { @night.ending() is none }
   claim identical(@night.now, old @night.now) or Night.play called
 
   match words {
     [] => @take_turn(last_choice else return "There's no order to repeat yet.")
     ["auto"] => @take_turn(:auto)
-    ["map"] => @screen()
+    ["map"] => view.screen(@mind())
     ["reveal"] => @lift_the_dark("You give up the night.")
     else => @take_turn(:order(orders.parse(words) else return "That isn't an order. Try help."))
   }
 }
 
 fn Game.respond_in_review(edit self, words: [Str], shown_turn: Int) -> Text {
+  // Nobody goes back into a night that they've seen, and looking at it doesn't change it.
+  claim if old @stage is :revealed(_) { @stage is :revealed(_) }
+  claim identical(@night, old @night)
+
   last_turn = @night.past.size
   asked = match words {
     ["log"] => return review.log(@night)
@@ -116,18 +139,18 @@ spec fn Session.trust_level(self) -> Int {
 }
 
 // Begins a night, and returns its opening lines. The squid keeps its trust from the night before.
-pub fn Session.begin(edit self, player: Role) -> Text {
+pub fn Session.begin(edit self, player: Role) -> Text uses nothing {
   claim @trust_level() == (old self).trust_level()
 
   trust_level = if @game is some(last) { last.night.now.trust().level } else { trust.first_level }
   game = Game { player, night: night.at_dusk(edit @rng, trust_level) }
   dusk = "Dusk falls. The squid's trust in alarms is {trust_level} out of {trust.highest}."
-  opening = "\n{guide.briefing(player)}\n\n{dusk}\n{picture.legend}\n\n{game.screen()}"
+  opening = "\n{guide.briefing(player)}\n\n{dusk}\n{picture.legend}\n\n{view.screen(game.mind())}"
   @game = game
   opening
 }
 
-pub fn Session.prompt(self) -> Text {
+pub fn Session.prompt(self) -> Text uses nothing {
   game = @game else return guide.role_prompt
   match game.stage {
     :in_the_dark(_) => guide.prompt(game.player)
@@ -135,7 +158,7 @@ pub fn Session.prompt(self) -> Text {
   }
 }
 
-pub fn Session.respond(edit self, line: Str) -> Text {
+pub fn Session.respond(edit self, line: Str) -> Text uses nothing {
   // Only a turn of play can change the squid's trust.
   claim @trust_level() == (old self).trust_level() or Night.play called
 
@@ -157,4 +180,68 @@ pub fn Session.respond(edit self, line: Str) -> Text {
     :revealed(_) if role_for_next_night(words, game.player) is some(role) => @begin(role)
     :revealed(shown_turn) => game.respond_in_review(words, shown_turn)
   }
+}
+
+// Two games in the dark that the player can't tell apart. The seas and the other minds may differ.
+spec fn are_alike(a: Game, b: Game) -> Bool {
+  a.player == b.player
+    and a.stage is :in_the_dark(_)
+    and a.stage == b.stage
+    and night.are_alike_for(a.player, a.night, b.night)
+}
+
+spec fn feel_the_same_in_the_dark(a: Game, b: Game) -> Bool {
+  a.stage is :in_the_dark(_)
+    and b.stage is :in_the_dark(_)
+    and night.feel_the_same(a.player, a.night, b.night)
+}
+
+// Two such games answer any line with the same text and are still alike, unless the turn feels
+// different or the dark lifts. This and the next are here to be proved, and nothing calls them.
+pub fn the_player_is_told_only_what_they_sense(
+  edit a: Session,
+  edit b: Session,
+  line: Str,
+) -> ProofOnly<Bool> {
+  proved require a.game is some(x) and b.game is some(y) and are_alike(x, y)
+
+  claim result
+
+  reply_in_a = a.respond(line)
+  reply_in_b = b.respond(line)
+  prompt_in_a = a.prompt()
+  prompt_in_b = b.prompt()
+  proof_only(
+    a.game is some(x)
+      and b.game is some(y)
+      and if feel_the_same_in_the_dark(x, y) {
+        reply_in_a == reply_in_b and prompt_in_a == prompt_in_b and are_alike(x, y)
+      }
+  )
+}
+
+// Two nights that feel the same at dusk open with the same text, whatever came before, as long as
+// the squid's trust is the same. Everyone is told that.
+pub fn the_opening_tells_only_what_is_sensed(
+  edit a: Session,
+  edit b: Session,
+  player: Role,
+) -> ProofOnly<Bool> {
+  proved require a.trust_level() == b.trust_level()
+
+  claim result
+
+  opening_in_a = a.begin(player)
+  opening_in_b = b.begin(player)
+  prompt_in_a = a.prompt()
+  prompt_in_b = b.prompt()
+  proof_only(
+    a.game is some(x)
+      and b.game is some(y)
+      and if night.feel_the_same(player, x.night, y.night) {
+        opening_in_a == opening_in_b
+          and prompt_in_a == prompt_in_b
+          and identical(x.mind(), y.mind())
+      }
+  )
 }

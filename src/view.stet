@@ -24,6 +24,8 @@ pub fn status(mind: Mind) -> Text {
   parts.join("  |  ")
 }
 
+pub fn screen(mind: Mind) -> Text { "{maps(mind)}\n\n{status(mind)}" }
+
 fn contact_news(mind: Mind, other: Role) -> Text? {
   match mind.latest.contacts.of(other) {
     :nothing => none
@@ -85,3 +87,5 @@ pub fn news(before: Mind, now: Mind) -> Text {
 
   lines.join("\n")
 }
+
+pub fn turn(before: Mind, now: Mind) -> Text { "\n{screen(now)}\n{news(before, now)}" }
