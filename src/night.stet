@@ -222,19 +222,18 @@ pub fn Night.play(edit self, player: Role, action: Action) {
   @advance(actions)
 }
 
-// The creature has learned its own percept and nothing else, and has rolled its dice only to
-// choose.
+// One turn has passed, in which the creature learned its own percept and nothing else. If its
+// instinct chose for it, that was from its own mind, and otherwise its dice weren't rolled.
 pub spec fn Night.has_followed(self, before: Night, role: Role, has_chosen: Bool) -> Bool {
   known = before.now.minds.of(role)
-  identical(@now.minds.of(role), known.having_learned(senses.perceive(@now.truth, role)))
-    and identical(
-      @instincts.of(role),
-      if has_chosen {
-        before.instincts.of(role).choice(known).1
-      } else {
-        before.instincts.of(role)
-      },
-    )
+  instinct = before.instincts.of(role)
+  @past.size == before.past.size + 1
+    and identical(@now.minds.of(role), known.having_learned(senses.perceive(@now.truth, role)))
+    and if has_chosen {
+      identical((@now.actions.of(role), @instincts.of(role)), instinct.choice(known))
+    } else {
+      identical(@instincts.of(role), instinct)
+    }
 }
 
 // The creature has the same mind and the same dice in both nights. All else may differ.

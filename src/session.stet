@@ -42,7 +42,7 @@ fn role_for_next_night(words: [Str], last_role: Role) -> Role? {
 fn Game.mind(self) -> read Mind { @night.now.minds.of(@player) }
 
 fn Game.lift_the_dark(edit self, outcome: Str) -> Text {
-  claim @stage is :revealed(_)
+  claim @stage is :revealed(_) and identical(@night, old @night)
 
   last_turn = @night.past.size
   @stage = :revealed(last_turn)
@@ -61,8 +61,12 @@ fn ruling(order: Order, known: Mind) -> Ruling {
   :allowed(action)
 }
 
+// The one turn that was played had this choice in it, and taught the player only their own percept.
 spec fn Game.has_played(self, before: Game, choice: Choice) -> Bool {
-  @stage == :in_the_dark(choice) and @night.has_followed(before.night, @player, choice is :auto)
+  @night.has_followed(before.night, @player, choice is :auto)
+    and if choice is :order(order) {
+      ruling(order, before.mind()) is :allowed(action) and @night.now.actions.of(@player) == action
+    }
 }
 
 fn Game.take_turn(edit self, choice: Choice) -> Text {
@@ -72,8 +76,10 @@ fn Game.take_turn(edit self, choice: Choice) -> Text {
   claim if choice is :order(order) and ruling(order, (old self).mind()) is :refused(why) {
     result == why and identical(self, old self)
   } else {
-    @stage is :revealed(_)
-      or (result == view.turn((old self).mind(), @mind()) and @has_played(old self, choice))
+    @has_played(old self, choice)
+      and if @stage is :in_the_dark(last_choice) {
+        result == view.turn((old self).mind(), @mind()) and last_choice == choice
+      }
   }
 
   claim (@stage is :in_the_dark(_)) == (@night.ending() is none)
@@ -196,8 +202,9 @@ spec fn feel_the_same_in_the_dark(a: Game, b: Game) -> Bool {
     and night.feel_the_same(a.player, a.night, b.night)
 }
 
-// Two such games answer any line with the same text and are still alike, unless the turn feels
-// different or the dark lifts. This and the next are here to be proved, and nothing calls them.
+// A line plays a turn in both of two such games or in neither, and it's the same action in both.
+// They answer with the same text and are still alike, unless the turn feels different or the dark
+// lifts. This and the next are here to be proved, and nothing calls them.
 pub fn the_player_is_told_only_what_they_sense(
   edit a: Session,
   edit b: Session,
@@ -207,6 +214,7 @@ pub fn the_player_is_told_only_what_they_sense(
 
   claim result
 
+  spec turn = if a.game is some(first) { first.night.past.size } else { 0 }
   reply_in_a = a.respond(line)
   reply_in_b = b.respond(line)
   prompt_in_a = a.prompt()
@@ -214,6 +222,9 @@ pub fn the_player_is_told_only_what_they_sense(
   proof_only(
     a.game is some(x)
       and b.game is some(y)
+      and x.night.past.size == y.night.past.size
+      and (x.night.past.size == turn
+        or x.night.now.actions.of(x.player) == y.night.now.actions.of(y.player))
       and if feel_the_same_in_the_dark(x, y) {
         reply_in_a == reply_in_b and prompt_in_a == prompt_in_b and are_alike(x, y)
       }
