@@ -21,6 +21,23 @@ test "it asks for a role if none is named, and stops at the end of its input" wi
   })
 }
 
+test "the program prints what the session says, and nothing more" with scenarios {
+  with_game(() => {
+    role = each(Role.all)
+    lines = ["auto", "map", "sing", "", "reveal", "1", "log", "again", "wait", "quit"]
+    var session = Session.new(7)
+    var expected: List<Text> = [
+      "{guide.welcome}\n\nThis is sea 7. To dive here again, use --seed 7.",
+      session.begin(role),
+    ]
+    for line in lines { expected.append([session.prompt(), session.respond(line)]) }
+
+    result = run_command("{role.name} --seed 7", input: lines.join("\n"))
+    expect result.stdout == "{expected.join("\n")}\n"
+    expect result.stderr == "" and result.exit_code == 0
+  })
+}
+
 test "a wrong command line is refused" with scenarios {
   with_game(() => { expect run_command(each("whale", "--seed x")).exit_code == 2 })
 }

@@ -36,6 +36,29 @@ fn starting_from(truth: World, trust_level: trust.Level = 4) -> Night {
   }
 }
 
+// Another night at dusk that feels the same to this creature, which keeps its own dice. The other
+// two start somewhere else, with other dice.
+pub fn twin_for(night: Night, role: Role, edit rng: random.Rng) -> Night {
+  loop {
+    var truth = world.at_dusk(edit rng)
+    truth.plankton = night.now.truth.plankton
+    truth.bodies.of(role) = night.now.truth.bodies.of(role)
+    is_elsewhere = role.others().all(
+      other => truth.place(other) != night.now.truth.place(other)
+        and truth.place(other).distance(truth.place(role)) >= 9
+    )
+    if not is_elsewhere { continue }
+
+    var twin = starting_from(truth, night.now.trust().level)
+    twin.instincts.of(role) = night.instincts.of(role)
+    return twin
+  }
+}
+
+pub fn feel_alike(night: Night, other: Night, role: Role) -> Bool {
+  senses.perceive(night.now.truth, role) == senses.perceive(other.now.truth, role)
+}
+
 test "every role wins its share of nights" {
   expect tally(each(:hunter_eaten, :jellyfish_eaten, :jellyfish_full), :natural, 4) >= 10
 }
@@ -91,6 +114,42 @@ test "a creature acts the same in two different seas, for as long as they feel t
   }
 
   expect a.past.size >= 4
+}
+
+test "so does a computer creature in random seas, whatever the player does unfelt" {
+  role = each(Role.all)
+  var compared = 0
+  for seed in 0..20 {
+    var rng = random.new(seed)
+    var a = at_dusk(edit rng, seed % 6)
+    var b = twin_for(a, role, edit rng)
+    player = role.others()[seed % 2]
+    while feel_alike(a, b, role) and a.ending() is none and b.ending() is none {
+      a.play(player, helpers.random_act(a.now.truth, player, edit rng))
+      b.play(player, helpers.random_act(b.now.truth, player, edit rng))
+      expect a.now.actions.of(role) == b.now.actions.of(role)
+      compared += 1
+    }
+  }
+
+  expect compared >= 60
+}
+
+test "a squid with no trust stays in the abyss through every alarm, until it feels the hunter" {
+  var alarms = 0
+  for seed in 0..20 {
+    var rng = random.new(seed)
+    var night = at_dusk(edit rng, 0)
+    while night.ending() is none and night.now.minds.squid.latest.contacts.hunter == :nothing {
+      can_flash = night.now.truth.footing(:jellyfish).refusal(:flash) is none
+      night.play(:jellyfish, if can_flash { :flash } else { night.choose(:jellyfish) })
+      expect night.now.truth.place(:squid).layer() == :abyss
+    }
+
+    alarms += night.now.trust().alarms.size
+  }
+
+  expect alarms >= 40
 }
 
 test "each kept mind is what its percepts made it, and its charts allow the truth" {

@@ -114,3 +114,29 @@ test "whatever is typed, the game goes on and fits in 80 columns" (
 
   for shown in printed.lines() { expect shown.char_count() <= 80 }
 }
+
+test "all that's printed in the dark is the same in two seas that feel the same" {
+  role = each(Role.all)
+  var turns = 0
+  for seed in 0..20 {
+    var rng = random.new(seed), a = playing(role.name, seed)
+    var b = Session {
+      ..a,
+      game: Game { player: role, night: night.twin_for(a.night(), role, edit rng) },
+    }
+
+    for _ in 0..60 {
+      typed = rng.choice(Typed.all) else panic("there are lines")
+      if typed == :reveal { continue }
+      (in_a, in_b) = (a.respond(typed.line), b.respond(typed.line))
+      expect a.night().past.size == b.night().past.size
+      if a.night().ending() is not none or b.night().ending() is not none { break }
+      if not night.feel_alike(a.night(), b.night(), role) { break }
+      expect in_a == in_b and a.prompt() == b.prompt()
+    }
+
+    turns += a.night().past.size
+  }
+
+  expect turns >= 100
+}
