@@ -1,4 +1,6 @@
 import random
+import ./creatures { Trio }
+import ./helpers
 
 // A night in which the jellyfish flashes at dusk, and then waits for some turns.
 fn cried_wolf(waits: Int) -> Night {
@@ -40,6 +42,86 @@ test "the maps are the ones that each mind held then, under the true positions" 
       }
     }
   }
+}
+
+fn expected_deed(before: Frame, frame: Frame, role: Role) -> Text {
+  place = frame.truth.place(role)
+  verb = match frame.actions.of(role) {
+    :rest => "waits at"
+    :graze => "grazes at"
+    :flash => "FLASHES at"
+    :move(_) => if before.truth.place(role).distance(place) > 1 { "dashes to" } else { "swims to" }
+  }
+
+  "{verb} {place.name()}"
+}
+
+fn expected_section(before: Frame, frame: Frame, role: Role) -> List<Text> {
+  bodies = frame.truth.bodies
+  known = frame.minds.of(role)
+  heading =
+    "The {role.name} {expected_deed(before, frame, role)}, with {bodies.of(role).energy} energy."
+  drawing = picture.expected_lines(
+    known,
+    subject => {
+      hundredths = (100.0 * known.chart(subject).chance(bodies.of(subject).place)).round()
+      "Its map of the {subject.name} ({if hundredths == 0.0 { "<1" } else { "{hundredths}" }}%)"
+    },
+    Trio {
+      jellyfish: bodies.jellyfish.place,
+      hunter: bodies.hunter.place,
+      squid: bodies.squid.place,
+    },
+  )
+
+  [heading] + drawing + [""]
+}
+
+// A whole night, and a copy of each frame that was made as soon as it had been played.
+fn watched(seed: Int) -> (Night, List<Frame>) {
+  var rng = random.new(seed)
+  var played = night.at_dusk(edit rng, 4)
+  var frames: List<Frame> = [played.now]
+  while played.ending() is none {
+    played.play(:jellyfish, played.choose(:jellyfish))
+    frames.push(played.now)
+  }
+
+  (played, frames)
+}
+
+test "every character of the replay is what was so in that turn" {
+  (played, frames) = watched(each(0..8))
+  for turn, frame in frames {
+    moment = if turn == 0 { "At dusk" } else { "After turn {turn}" }
+    expected = Role.all.flat_map(role => expected_section(frames[max(turn - 1, 0)], frame, role))
+      + ["{moment}: letters are the truth, and (%) is what a map gave the true cell."]
+    expect maps(played, turn) == expected.join("\n")
+  }
+}
+
+test "the log has every turn as it was played" {
+  (played, frames) = watched(each(0..8))
+  lines = log(played).lines()
+  expect lines.size == frames.size
+  for turn in 1..frames.size {
+    frame = frames[turn]
+    deeds = Role.all.map(role => expected_deed(frames[turn - 1], frame, role))
+    expect lines[turn].words().list().join(" ")
+      == "{turn} {deeds.join(" ")} {frame.truth.bites} {frame.trust().level}"
+  }
+}
+
+test "each alarm is told as the squid judged it" {
+  (showed_hunter, verdict, told) = each<(Bool, Verdict?, Str)>(
+    (true, :borne_out, "the hunter. The squid came, and found the hunter."),
+    (true, :too_late, "the hunter. The squid came too late."),
+    (false, :false_alarm, "no hunter. The squid came for nothing."),
+    (false, :unobserved, "no hunter. The squid never found out."),
+    (true, none, "the hunter. The night ended first."),
+  )
+  expect alarm_line(Alarm { turn: 7, site: helpers.at("c4"), showed_hunter, verdict })
+    == "Turn 7: a flash at c4 showed {told}"
 }
 
 test "the story of a false alarm" {

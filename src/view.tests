@@ -1,5 +1,8 @@
+import random
 import ./creatures { Action, Trio }
 import ./helpers { acts, at, mind_after, staged, to }
+import ./night
+import ./sea { Cell }
 import ./world { World }
 
 fn last_news(role: Role, start: World, turns: [Trio<Action>]) -> Text {
@@ -69,4 +72,41 @@ test "only the squid is shown its trust" {
     == "Turn 1 of 40  |  you are at o9  |  energy 8/8  |  trust 3/5"
   expect status(mind_after(:jellyfish, start, []))
     == "Turn 1 of 40  |  you are at e5  |  energy 6/28  |  bites 0/5"
+}
+
+test "the player is shown whoever is lit or touched where it really is, and nobody else" {
+  role = each(Role.all)
+  var others_shown = 0
+  for seed in 0..12 {
+    var rng = random.new(seed)
+    var played = night.at_dusk(edit rng, 4)
+    while played.ending() is none {
+      before = copy played.now.minds.of(role)
+      played.play(role, played.choose(role))
+      (truth, known) = (played.now.truth, played.now.minds.of(role))
+      shown: Trio<Cell?> = trio(other => {
+        place = truth.place(other)
+        is_lit = truth.flash is some(site) and site.distance(place) <= 3
+        if is_lit or place.distance(truth.place(role)) <= 1 { some(place) } else { none }
+      })
+
+      drawing = picture.expected_lines(known, subject => "Where the {subject.name} may be", shown)
+      expect turn(before, known)
+        == "\n{drawing.join("\n")}\n\n{status(known)}\n{news(before, known)}"
+
+      for other in role.others() {
+        name = truth.place(other).name()
+        is_named = news(before, known)
+          .lines()
+          .any(
+            line => line == "The light shows the {other.name} at {name}."
+              or line == "The {other.name} is upon you, at {name}!"
+          )
+        expect is_named == (shown.of(other) is not none)
+        if is_named { others_shown += 1 }
+      }
+    }
+  }
+
+  expect others_shown >= 20
 }

@@ -1,0 +1,50 @@
+// A plain model of the drawing, written from the legend, for the tests of the screen and the
+// replay.
+import ./helpers { at, mind_after, staged }
+
+fn expected_cell(known: Mind, chart: Chart, shown: Trio<Cell?>, cell: Cell) -> Text {
+  var letters = ""
+  if shown.jellyfish == cell { letters.add("J") }
+  if shown.hunter == cell { letters.add("H") }
+  if shown.squid == cell { letters.add("S") }
+  if letters.size > 1 { return letters.last_bytes(2) }
+
+  shades = [" ", "░", "▒", "▓", "█"]
+  depth = [0.008, 0.025, 0.08, 0.25].count(least => chart.chance(cell) >= least)
+  if letters.size == 1 { return "{letters}{shades[depth]}" }
+  if known.plankton[cell.index()] > 0 { return "*{shades[depth]}" }
+  if depth > 0 { return shades[depth].repeat(2) }
+  if known.latest.flash is some(site) and site.distance(cell) <= 3 { "+ " } else { "· " }
+}
+
+// All the lines of a mind's two charts, under these titles and with these creatures on top.
+pub fn expected_lines(known: Mind, title: fn(Role) -> Text, shown: Trio<Cell?>) -> List<Text> {
+  subjects = known.role().others()
+  columns = "a b c d e f g h i j k l m n o p q r"
+  var lines: List<Text> = [
+    "  {title(subjects[0]).pad_end(39)}{title(subjects[1])}",
+    "  {columns}    {columns}",
+  ]
+
+  for row in 0..9 {
+    if row % 3 == 0 {
+      heading = "~~ {["twilight", "midnight", "abyss"][row / 3]} ".pad_end(36, '~')
+      lines.push("  {heading}   {heading}")
+    }
+
+    cells = List.filled_by(18, column => Cell { column, row })
+    halves = subjects.map(
+      subject => cells.map(cell => expected_cell(known, known.chart(subject), shown, cell)).join("")
+    )
+    lines.push("{row + 1} {halves[0]}   {halves[1]}".trim_end())
+  }
+
+  lines
+}
+
+test "creatures that share a cell share its two characters" {
+  (jellyfish, squid, letters) = each(("e5", "o9", "JH"), ("a4", "e5", "HS"), ("e5", "e5", "HS"))
+  known = mind_after(:squid, staged("e5", "n1", "o9"), [])
+  shown: Trio<Cell?> = Trio { jellyfish: at(jellyfish), hunter: at("e5"), squid: at(squid) }
+  expect draw_cell(known, known.chart(:hunter), shown, at("e5")) == letters
+}
