@@ -70,6 +70,8 @@ fn Instinct.wants_to_flash(self, mind: Mind) -> Bool {
 }
 
 fn Instinct.forage(edit self, mind: Mind) -> Action {
+  proved require mind.role() == :jellyfish
+
   hunter = mind.forecast(:hunter)
   if mind.latest.footing.is_being_bitten {
     squid = mind.forecast(:squid)  // Its one hope is to draw the hunter toward the squid.
@@ -86,7 +88,7 @@ fn Instinct.forage(edit self, mind: Mind) -> Action {
   if can(mind, :graze) { return :graze }
 
   bloom = mind.blooms().max_by(cell => {
-    food = F64(mind.plankton[cell.index()] * cell.layer().nourishment)
+    food = F64(mind.plankton[cell.index()]) * F64(cell.layer().nourishment)
     food * (1.0 - hunter.chance_within(light_radius, cell)) / F64(2 + mind.place().distance(cell))
   }) else return :rest
 
@@ -100,6 +102,8 @@ fn promise(prey: Chart, cell: Cell) -> F64 {
 
 // The hunter weighs the meal against the squid, and risks more when one bite would finish it.
 fn Instinct.stalk(edit self, mind: Mind) -> Action {
+  proved require mind.role() == :hunter
+
   jellyfish = mind.forecast(:jellyfish)
   squid = mind.forecast(:squid)
   greed = if mind.latest.bites == fatal_bites - 1 { 2.0 } else { 1.0 }
@@ -112,6 +116,8 @@ fn Instinct.stalk(edit self, mind: Mind) -> Action {
 
 // The squid leaves the deep only for a wake that it has felt, or an alarm that it trusts.
 fn Instinct.prowl(edit self, mind: Mind) -> Action {
+  proved require mind.role() == :squid
+
   trust = mind.trust else panic("the squid has trust")
   call = trust.calls(mind.place()).last()
   has_felt_hunter = mind.last_felt_hunter is some(turn) and mind.latest.turn - turn < 3

@@ -77,7 +77,13 @@ fn Mind.lures(self, subject: Role) -> List<Cell> {
   if subject == :squid { subject.home.cells() } else { @blooms() }
 }
 
-pub fn Mind.forecast(self, subject: Role) -> Chart { @chart(subject).forecast(@lures(subject)) }
+pub fn Mind.forecast(self, subject: Role) -> Chart {
+  proved require subject != @role()
+
+  claim never panics
+
+  @chart(subject).forecast(@lures(subject))
+}
 
 fn Mind.note_plankton(edit self, seen: Percept) {
   claim every shown in seen.plankton { @has_noted(seen, shown.0) }
@@ -125,6 +131,7 @@ fn Mind.chart_after(self, before: Chart, seen: Percept) -> Chart {
 pub fn Mind.learn(edit self, seen: Percept) {
   require seen.role() == @role()
 
+  claim never panics
   claim @latest == seen
   claim if old @trust is some(held) { @trust == held.having_learned(seen) }
   claim every from: Trio<Cell> {
@@ -145,6 +152,7 @@ pub fn Mind.learn(edit self, seen: Percept) {
   @latest = seen
 }
 
+// Lets claims name what `learn` does.
 pub fn Mind.having_learned(self, seen: Percept) -> Mind {
   var after = self
   after.learn(seen)

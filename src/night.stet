@@ -84,6 +84,7 @@ pub fn Night.frame(self, turn: Int) -> read Frame {
 
 // What the computer would do in this role.
 pub fn Night.choose(edit self, role: Role) -> Action {
+  claim never panics
   claim @now.truth.footing(role).refusal(result) is none
   claim identical(@now, old @now) and identical(@past, old @past)
   claim identical(
@@ -148,6 +149,8 @@ spec fn Night.is_squid_near_flash(self, turn: Int, distance: Int) -> Bool {
 fn Night.advance(edit self, actions: Trio<Action>) {
   proved require @now.truth.allows(actions)
 
+  claim never panics
+
   // The frame that the choices were made from is kept as it was, and so are all before it.
   claim identical(@past, old @past + [old @now])
 
@@ -198,6 +201,7 @@ pub spec fn Night.accepts(self, player: Role, action: Action) -> Bool {
 pub fn Night.play(edit self, player: Role, action: Action) {
   proved require @accepts(player, action)
 
+  claim never panics
   claim identical(@past, old @past + [old @now]) and @now.actions.of(player) == action
 
   // The computer chooses from a creature's own mind and dice, and a mind learns only its own
