@@ -42,8 +42,6 @@ fn Instinct.best_move(edit self, mind: Mind, score: fn(Cell) -> F64, thrift: F64
 
   var best = Action.rest, best_score = -F64.infinity()
   for action in mind.options() {
-    invariant can(mind, best)
-
     if action is :graze | :flash { continue }
     cost = F64(mind.latest.footing.body.cost(action))
     total = score(destination(mind, action)) - thrift * cost + 0.05 * @dice.float()

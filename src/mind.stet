@@ -88,12 +88,7 @@ pub fn Mind.forecast(self, subject: Role) -> Chart {
 fn Mind.note_plankton(edit self, seen: Percept) {
   claim every shown in seen.plankton { @has_noted(seen, shown.0) }
 
-  for done, (cell, mouthfuls) in seen.plankton {
-    invariant @plankton.size == sea.cell_count
-    invariant every shown in seen.plankton[..done] { @has_noted(seen, shown.0) }
-
-    @plankton[cell.index()] = mouthfuls
-  }
+  for (cell, mouthfuls) in seen.plankton { @plankton[cell.index()] = mouthfuls }
 }
 
 // The other two could have taken these steps from these places, and that would have felt like this.

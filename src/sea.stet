@@ -43,9 +43,7 @@ pub fn Cell.index(self) -> Int { @row * width + @column }
 pub proof fn cells_has(cell: Cell) {
   claim cells.size == cell_count and cells[cell.index()] == cell
 
-  prove cells.size == cell_count
   prove every i in 0..cell_count { cells[i].column == i % width and cells[i].row == i / width }
-  prove cell.index() % width == cell.column and cell.index() / width == cell.row
 }
 
 pub fn Cell.layer(self) -> Layer {

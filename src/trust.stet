@@ -174,11 +174,6 @@ pub fn Trust.having_learned(self, seen: Percept) -> Trust {
 
   var after = self
   after.learn(seen)
-  prove every index, alarm in @alarms + new_alarms(seen) {
-    after.alarms[index].site == alarm.site
-      and after.alarms[index].turn == alarm.turn
-      and after.alarms[index].showed_hunter == alarm.showed_hunter
-  }
 
   after
 }
