@@ -6,6 +6,8 @@
   since the jellyfish feels farther than its light reaches.
 - **What is an alarm's outcome?** It's taken to be what the squid finds when it gets there. Seeing
   the light from afar isn't enough to change its trust.
+- **What is an honest alarm?** One whose light showed the hunter. A jellyfish that flashes at a real
+  hunter just beyond the light is still blamed, if the squid arrives and senses no hunter.
 - **Who wins when the squid eats the hunter?** Both the squid and the jellyfish, since the alarm is
   meant to be a defense.
 - **Who can flash?** Only the jellyfish.
@@ -29,9 +31,12 @@ The game's `help` gives the numbers for moving, sensing and trust.
 - Bites don't heal. A jellyfish that has just been bitten can swim or flash, but can't graze.
 - If endings coincide, the squid's catch comes first, then the fatal bite, a full jellyfish and dawn.
 - Trust runs from 0 to 5, and starts at 4. It's kept until the program ends, whoever plays the squid.
+- Everyone is told the squid's trust at dusk. During the night only the squid knows it.
+- Alarms that are judged in the same turn are added up before trust is held to its range.
 - If the squid reaches a flash that showed the hunter, and the hunter has gone, trust doesn't change.
   Nor does it for an alarm that's still open when the night ends.
 - The computer's squid ignores an alarm beyond its trust, even one that shows the hunter, but always
   chases a wake that it feels for itself.
+- A cell on a map has room for two letters, so if all three creatures share it, J is left out.
 - An order that's refused or not understood costs no turn.
 - `quit` or the end of input leaves at once, with exit code 0, and reveals nothing.

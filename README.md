@@ -27,19 +27,55 @@ Afterward, Enter or a turn's number shows everyone's maps over the true position
 move, and `again` or a role's name starts the next night.
 
 ## What's proved
-- What a creature senses in a turn holds no trace of a creature that's out of its range and out of
-  the light, or of plankton that was eaten there. Whoever it does see is really where it sees them.
-- A flash is sensed by all three, with the true position of every creature within three cells.
-- There's light only when the jellyfish flashes, and that costs it 3 energy. A dash costs 2.
-- Nobody moves farther than its speed, or is bitten or eaten from more than a cell away.
-- The squid's trust rises only when it's within three cells of a recent alarm and senses the hunter.
-  It falls only when the squid gets within a cell of a recent flash that showed no hunter, and then
-  it does fall, unless it's already zero or the squid senses the hunter. No alarm is judged twice.
+**The senses**
+- A creature senses no trace of one that's out of touch, out of the light and out of range, or of
+  plankton that was eaten in the dark. The range is the one in `help`, boundaries included.
+- A wake tells a predator only who made it and which of eight ways, and never points the wrong way.
+  A ripple tells the jellyfish neither. Every wake in range that comes from the dark is felt.
+- All three sense a flash, with the true place of every creature and the true plankton within three
+  cells. Whoever is seen is really there.
 
-## What's only checked or tested
-- That each action is legal and can be paid for is checked on every turn.
-- The computer's choices and your screen are made from a creature's mind, which is given only what
-  that creature senses. That wiring is tested, as is the measuring of distances.
-- Also tested: that no map rules out the truth, that the maps shown afterward are the ones that were
-  used, that a squid without trust stays away, that each role wins its share of nights, and that
-  honest alarms save the jellyfish more often than silence or crying wolf.
+**Nobody cheats**
+- Take two seas that have felt the same to a creature, with the same dice and the same trust at dusk.
+  The computer makes the same choices for it in both.
+- If that creature is yours, the game opens with the same text, plays or refuses the same orders, and
+  answers every line with the same text, until the dark lifts.
+- The dark lifts only when the night ends or you give it up, and you can't go back into that night.
+
+**Moving and energy**
+- Every action that's played is legal, and nobody spends energy that they don't have.
+- There's light only when the jellyfish flashes, which costs it 3 energy. A dash costs at least 2.
+  Only grazing, or a predator's rest, brings any in.
+- Nobody moves farther than its speed, or is bitten or eaten from more than a cell away.
+
+**The squid's trust**
+- It gains 1 for each alarm that's borne out and loses 2 for each that's found false, within 0 to 5.
+  Nothing else moves it, in a night or between nights, and no alarm is judged twice.
+- An alarm is borne out when the squid is within three cells of a real flash of the last five turns,
+  and feels the hunter's wake or sees it within four cells of that flash.
+- It's found false when the squid gets within a cell in that time, senses no hunter there, and the
+  light really had none in it. So a flash that showed the hunter never lowers trust.
+
+**The maps**
+- In every turn of every night, whatever anyone does, no map rules out the true cell. So no map is
+  ever empty.
+- The minds that the choices were made from are kept unchanged for the replay.
+- Playing a turn never panics, in the rules, the maps or the computer's choices.
+
+## Where the proofs stop
+- They end at the text that the session returns. That the program prints just that text is tested.
+- They say that the screen can't depend on what's hidden, and not that it's drawn right. The screen
+  and the replay's letters, shades and percentages are tested, character by character, against a
+  plain model.
+- Reading orders, building text and setting up a night aren't proved to be free of panics, and the
+  proofs say nothing of a call that has one.
+- The sea and the dice come from one seed. That the dice tell nothing of the sea isn't proved, and
+  the seed is printed, so you can always dive into a sea that you've already seen.
+- The proofs count cells with the game's own measure of distance, which is tested.
+
+## What's only tested
+- That a map allows no more cells than fit what was sensed, and that its chances add up to 1.
+- That legal orders are accepted, the exact cost of a dash, and which of two neighboring
+  bearings a wake is given.
+- That the computer's squid stays away once its trust is gone, that each role wins its share of
+  nights, and that honest alarms save the jellyfish more often than silence or crying wolf.
