@@ -36,10 +36,10 @@ move, and `again` or a role's name starts the next night.
   cells. Whoever is seen is really there.
 
 **Nobody cheats**
-- Take two seas that have felt the same to a creature, with the same dice and the same trust at dusk.
-  The computer makes the same choices for it in both.
-- If that creature is yours, the game opens with the same text, plays or refuses the same orders, and
-  answers every line with the same text, until the dark lifts.
+- Take two seas that have felt the same to a creature, with the same dice and the same trust at
+  dusk. The computer makes the same choices for it in both.
+- If that creature is yours, the game opens with the same text, plays or refuses the same orders,
+  and answers every line with the same text, until the dark lifts.
 - The dark lifts only when the night ends or you give it up, and you can't go back into that night.
 
 **Moving and energy**

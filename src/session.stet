@@ -168,6 +168,16 @@ pub fn Session.respond(edit self, line: Str) -> Text uses nothing {
   // Only a turn of play can change the squid's trust.
   claim @trust_level() == (old self).trust_level() or Night.play called
 
+  // The dark lifts only when the night ends or is given up, and falls again only on a new night.
+  claim if old @game is some(before) and @game is some(game) {
+    match (before.stage, game.stage) {
+      (:in_the_dark(_), :revealed(_)) => game.night.ending() is not none
+        or any Game.respond_in_the_dark(_, words, _) returned _ { words is ["reveal"] }
+      (:revealed(_), :in_the_dark(_)) => Session.begin called
+      else => true
+    }
+  }
+
   lowered = line.lower_ascii()
   words = lowered.words().list()
   if words is ["help" | "?"] { return guide.help }
