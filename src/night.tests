@@ -1,4 +1,5 @@
-import ./helpers { at, staged }
+import ./helpers { acts, at, staged }
+import ./orders { Order }
 
 // Ways for the jellyfish to play. The other two are always played by the computer.
 type Style = natural | silent | crying_wolf
@@ -94,6 +95,38 @@ test "the squid comes to two false alarms, and stays away from the third" {
   expect night.now.trust().alarms.map(alarm => alarm.verdict)
     == [:false_alarm, :false_alarm, :unobserved]
   expect closest[0] <= 1 and closest[1] <= 1 and closest[2] >= 3
+}
+
+fn swim(night: Night, role: Role, goal: Cell) -> Action {
+  Order.swim_toward(goal).action(role, night.now.truth.place(role))
+}
+
+// The squid swims to this cell, and then the hunter swims to the jellyfish and bites it. The night
+// may end on the way.
+fn set_the_table(edit night: Night, squid: Cell) {
+  while night.ending() is none and not night.now.truth.was_bitten {
+    night.advance(
+      if night.now.truth.place(:squid) != squid {
+        acts(squid: swim(night, :squid, squid))
+      } else {
+        acts(hunter: swim(night, :hunter, night.now.truth.place(:jellyfish)))
+      }
+    )
+  }
+}
+
+// The jellyfish flashes once, the hunter stays at its meal, and the computer plays the squid.
+fn cry_for_help(edit night: Night) {
+  night.advance(acts(:flash))
+  while night.ending() is none { night.advance(acts(squid: night.choose(:squid))) }
+}
+
+test "a squid that's close to an honest alarm goes for the hunter" {
+  // From j8 it judges the alarm at once. From n5 its first dash ends beside the flash.
+  var night = starting_from(staged("j5", "a3", "r9"))
+  set_the_table(edit night, at(each("j8", "n5")))
+  cry_for_help(edit night)
+  expect night.ending() == :hunter_eaten
 }
 
 test "a creature acts the same in two different seas, for as long as they feel the same" {
