@@ -129,6 +129,26 @@ test "a squid that's close to an honest alarm goes for the hunter" {
   expect night.ending() == :hunter_eaten
 }
 
+test "a hunter that stays at its meal is caught, from wherever the squid trusts the alarm" {
+  set_time_limit(120s)
+  distance = each(1..=7)
+  var alarms = 0
+  for seed in 0..12 {
+    var rng = random.new(100 * distance + seed)
+    var night = at_dusk(edit rng, rng.between(distance.ceil_div(4), 5))
+    site = night.now.truth.place(:jellyfish)
+    ring = sea.cells.filter(cell => cell.distance(site) == distance)
+    set_the_table(edit night, rng.choice(ring) else panic("the sea is wide enough"))
+    if night.ending() is not none or night.past.size > sea.dawn - 4 { continue }
+
+    cry_for_help(edit night)
+    expect night.ending() == :hunter_eaten
+    alarms += 1
+  }
+
+  expect alarms >= 4
+}
+
 test "a creature acts the same in two different seas, for as long as they feel the same" {
   role = each(Role.all)
   var elsewhere = staged("r5", "c2", "d9")
