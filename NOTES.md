@@ -35,6 +35,8 @@ The game's `help` gives the numbers for moving, sensing and trust.
 - Alarms that are judged in the same turn are added up before trust is held to its range.
 - If the squid reaches a flash that showed the hunter, and the hunter has gone, trust doesn't change.
   Nor does it for an alarm that's still open when the night ends.
+- The computer's squid keeps answering an alarm for five turns after the flash, unless it finds it
+  false. Reaching the spot doesn't end the hunt.
 - The computer's squid ignores an alarm beyond its trust, even one that shows the hunter, but always
   chases a wake that it feels for itself.
 - A cell on a map has room for two letters, so if all three creatures share it, J is left out.

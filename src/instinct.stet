@@ -117,9 +117,10 @@ fn Instinct.prowl(edit self, mind: Mind) -> Action {
   proved require mind.role() == :squid
 
   trust = mind.trust else panic("the squid has trust")
-  call = trust.calls(mind.place()).last()
+  call = trust.calls(mind.place(), mind.latest.turn).last()
   has_felt_hunter = mind.last_felt_hunter is some(turn) and mind.latest.turn - turn < 3
-  if has_felt_hunter or (call is some(alarm) and alarm.showed_hunter) {
+  is_hunter_about = call is some(alarm) and (alarm.showed_hunter or alarm.verdict == :borne_out)
+  if has_felt_hunter or is_hunter_about {
     hunter = mind.forecast(:hunter)
     return @best_move(mind, cell => promise(hunter, cell), 0.1)
   }

@@ -25,18 +25,26 @@ pub fn Trust.new(level: Level = first_level) -> Trust { Trust { level } }
 // How far the squid will swim for an alarm.
 pub fn Trust.range(self) -> Int { @level * cells_per_level }
 
-// The alarms that the squid is willing to answer from this place, oldest first.
-pub fn Trust.calls(self, place: Cell) -> List<Alarm> {
+// The alarms that the squid is willing to answer from this place in this turn, oldest first. It
+// judges an alarm before it has caught the hunter, so only a false one stops calling early.
+pub fn Trust.calls(self, place: Cell, turn: Turn) -> List<Alarm> {
   claim if @level == 0 { result.is_empty() }
   claim every alarm in result { place.distance(alarm.site) <= 4 * @level }
+  claim every alarm in result { turn - alarm.turn <= 5 and alarm.verdict != :false_alarm }
   claim every alarm in @alarms {
-    if alarm.verdict is none and @level > 0 and place.distance(alarm.site) <= 4 * @level {
+    if turn - alarm.turn <= 5
+        and alarm.verdict != :false_alarm
+        and @level > 0
+        and place.distance(alarm.site) <= 4 * @level {
       result.has(alarm)
     }
   }
 
+  if @level == 0 { return [] }
   @alarms.filter(
-    alarm => alarm.verdict is none and @level > 0 and place.distance(alarm.site) <= @range()
+    alarm => turn - alarm.turn <= turns_to_check
+      and alarm.verdict != :false_alarm
+      and place.distance(alarm.site) <= @range()
   )
 }
 

@@ -53,5 +53,5 @@ test "two false alarms are both counted, and trust stops at zero" {
 
 test "the less it trusts, the nearer an alarm has to be" {
   (level, calls) = each((0, 0), (1, 0), (2, 1))
-  expect watch(staged("h3", "a1", "h9"), [acts(:flash)], level).calls(at("h9")).size == calls
+  expect watch(staged("h3", "a1", "h9"), [acts(:flash)], level).calls(at("h9"), 1).size == calls
 }
