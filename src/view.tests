@@ -66,6 +66,17 @@ test "the squid is told of a flash, and later that it was false" {
   expect last_news(:squid, start, turns) == "The jellyfish is upon you, at j5!"
 }
 
+test "the squid isn't told that a hunter has gone, when it's only keeping still" {
+  // The squid ends up at k5, beside the jellyfish, while the hunter bites from the other side.
+  turns = [acts(squid: to("p7")), acts(squid: to("n6"))]
+    + ["c4", "e4", "g4", "h4", "h5", "i5"].map(name => acts(hunter: to(name)))
+    + [acts(:flash), acts(squid: to("l5")), acts(squid: to("k5"))]
+  expect last_news(:squid, staged("j5", "b3", "r8"), turns) == """
+    The jellyfish is upon you, at j5!
+    The alarm at j5 was honest, but you sense no hunter there now.
+    """
+}
+
 test "only the squid is shown its trust" {
   start = staged("e5", "n1", "o9")
   expect status(mind_after(:squid, start, []))
