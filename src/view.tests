@@ -3,6 +3,7 @@ import ./creatures { Action, Trio }
 import ./helpers { acts, at, mind_after, staged, to }
 import ./night
 import ./sea { Cell }
+import ./senses
 import ./world { World }
 
 fn last_news(role: Role, start: World, turns: [Trio<Action>]) -> Text {
@@ -120,4 +121,94 @@ test "the player is shown whoever is lit or touched where it really is, and nobo
   }
 
   expect others_shown >= 20
+}
+
+// All that could truly be said now of a flash in an earlier sea, or in this one.
+fn truths_about_alarm(then: World, now: World) -> List<(Bool, Text)> {
+  site = then.flash else return []
+  was_lit = site.distance(then.place(:hunter)) <= 3
+  gap = site.distance(now.place(:hunter))
+  alarm = "The alarm at {site.name()}"
+  [
+    (gap <= 4, "{alarm} was true: the hunter is here."),
+    (was_lit and gap > 3, "{alarm} was honest, but the hunter has gone."),
+    (not was_lit and gap > 3, "{alarm} was false. There's nothing here for you."),
+    (now.turn - then.turn > 5, "{alarm} has gone cold. You'll never know."),
+  ]
+}
+
+fn truths_about_creature(now: World, role: Role, other: Role) -> List<(Bool, Text)> {
+  (here, there) = (now.place(role), now.place(other))
+  is_moving = now.wakes.of(other) != :still
+  is_lit = now.flash is some(site) and site.distance(there) <= 3
+  [
+    (is_moving, "You feel the {other.name} moving, {here.bearing(there).phrase}."),
+    (is_moving, "A ripple passes through you. Something is moving out there."),
+    (here.distance(there) <= 1, "The {other.name} is upon you, at {there.name()}!"),
+    (is_lit, "The light shows the {other.name} at {there.name()}."),
+  ]
+}
+
+// Each sentence of the news, and whether a player who took it at its word would be right.
+fn truths(seas: [World], role: Role) -> List<(Bool, Text)> {
+  now = seas[seas.size - 1]
+  (here, jellyfish) = (now.place(role), now.place(:jellyfish))
+  has_flashed = now.flash is not none
+  seen = senses.perceive(now, role)
+  is_quiet = not has_flashed
+    and not seen.felt_ripple
+    and role.others().all(other => seen.contacts.of(other) == :nothing)
+  mouthfuls = Int(now.plankton[here.index()]).with_noun("mouthful", "mouthfuls")
+  own: List<(Bool, Text)> = [
+    (has_flashed and role == :jellyfish, "You blaze with blue light!"),
+    (has_flashed, "A wheel of blue light bursts out at {jellyfish.name()}!"),
+    (jellyfish.distance(now.place(:hunter)) > 3, "There's no hunter in the light."),
+    (now.was_bitten and role == :jellyfish, "Teeth tear into you!"),
+    (now.was_bitten and role == :hunter, "You bite!"),
+    (is_quiet, "The water is still."),
+    (true, "There's plankton here: {mouthfuls}, worth {3 - here.row / 3} each."),
+  ]
+
+  own
+    + role.others().flat_map(other => truths_about_creature(now, role, other))
+    + seas.flat_map(then => truths_about_alarm(then, now))
+}
+
+// A sea in which all three are within a few cells, so that a lot happens in a few turns.
+fn crowded_sea(edit rng: random.Rng) -> World {
+  var now = world.at_dusk(edit rng)
+  for role in Role.all {
+    now.bodies.of(role).place = rng.choice(at("j5").within(3)) else panic("there are cells")
+  }
+
+  now
+}
+
+test "every sentence of the news is true of the real sea" {
+  role = each(Role.all)
+  var verdicts = Set<trust.Verdict>()
+  for seed in 0..150 {
+    var rng = random.new(seed)
+    var now = crowded_sea(edit rng)
+    var known = mind_after(role, now, []), seas: List<World> = [now]
+    while now.ending() is none and now.turn < 12 {
+      now = now.after(trio(other => if rng.chance(0.5) {
+        :rest
+      } else {
+        helpers.random_act(now, other, edit rng)
+      }))
+
+      seas.push(now)
+      after = known.having_learned(senses.perceive(now, role))
+      true_lines = truths(seas, role).filter(((is_true, _)) => is_true).map(((_, line)) => line)
+      for line in news(known, after).lines() { expect true_lines.has(line) }
+      known = after
+    }
+
+    if known.trust is some(held) {
+      verdicts.extend(held.alarms.filter_map(alarm => alarm.verdict))
+    }
+  }
+
+  expect role != :squid or verdicts.size == trust.Verdict.all.size
 }
