@@ -33,8 +33,8 @@ The game's `help` gives the numbers for moving, sensing and trust.
 - Trust runs from 0 to 5, and starts at 4. It's kept until the program ends, whoever plays the squid.
 - Everyone is told the squid's trust at dusk. During the night only the squid knows it.
 - Alarms that are judged in the same turn are added up before trust is held to its range.
-- If the squid reaches a flash that showed the hunter, and the hunter has gone, trust doesn't change.
-  Nor does it for an alarm that's still open when the night ends.
+- If the squid reaches a flash that showed the hunter, and doesn't sense it there, trust doesn't
+  change. Nor does it for an alarm that's still open when the night ends.
 - The computer's squid keeps answering an alarm for five turns after the flash, unless it finds it
   false. Reaching the spot doesn't end the hunt.
 - The computer's squid ignores an alarm beyond its trust, even one that shows the hunter, but always

@@ -81,7 +81,7 @@ pub fn log(night: Night) -> Text {
 
 table finding(verdict: Verdict) -> Str {
   :borne_out   => "The squid came, and found the hunter."
-  :too_late    => "The squid came too late."
+  :missed      => "The squid came, but missed it."
   :false_alarm => "The squid came for nothing."
   :unobserved  => "The squid never found out."
 }

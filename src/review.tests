@@ -115,7 +115,7 @@ test "the log has every turn as it was played" {
 test "each alarm is told as the squid judged it" {
   (showed_hunter, verdict, told) = each<(Bool, Verdict?, Str)>(
     (true, :borne_out, "the hunter. The squid came, and found the hunter."),
-    (true, :too_late, "the hunter. The squid came too late."),
+    (true, :missed, "the hunter. The squid came, but missed it."),
     (false, :false_alarm, "no hunter. The squid came for nothing."),
     (false, :unobserved, "no hunter. The squid never found out."),
     (true, none, "the hunter. The night ended first."),

@@ -11,7 +11,7 @@ pub type Level = Int where 0 <= it <= highest
 
 pub table Verdict | change: Int {
   borne_out       | 1   // The squid came near, and found the hunter.
-  too_late        | 0   // It reached the spot, and the hunter that the light had shown was gone.
+  missed          | 0   // It reached the spot, and didn't sense the hunter that the light showed.
   false_alarm     | -2  // It reached the spot, and neither the light nor its senses found a hunter.
   unobserved      | 0   // It didn't get there in time.
 }
@@ -62,7 +62,7 @@ fn judge(alarm: Alarm, seen: Percept) -> Verdict? {
   distance = seen.place().distance(alarm.site)
   if distance <= light_radius and finds_hunter(seen, alarm.site) { return :borne_out }
   if distance > touch_radius { return none }
-  if alarm.showed_hunter { :too_late } else { :false_alarm }
+  if alarm.showed_hunter { :missed } else { :false_alarm }
 }
 
 fn new_alarms(seen: Percept) -> List<Alarm> {

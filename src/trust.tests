@@ -32,7 +32,7 @@ test "finding the hunter at an alarm earns a point, up to the highest" {
 
 test "an honest alarm isn't blamed when the hunter gets away" {
   turns = [acts(:flash), acts(hunter: to("d4")), acts(squid: to("h6"))]
-  expect watch(staged("h5", "e5", "h9"), turns).summary() == (3, [:too_late])
+  expect watch(staged("h5", "e5", "h9"), turns).summary() == (3, [:missed])
 }
 
 test "an alarm that the squid never visits changes nothing, true or false" {

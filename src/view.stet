@@ -38,10 +38,11 @@ fn contact_news(mind: Mind, other: Role) -> Text? {
   }
 }
 
+// A hunter that keeps still can be two cells away unfelt, so these only say what the squid senses.
 table verdict_news(verdict: trust.Verdict) -> Str {
-  :borne_out   => "was true: the hunter is here."
-  :too_late    => "was honest, but the hunter has gone."
-  :false_alarm => "was false. There's nothing here for you."
+  :borne_out   => "was true: you sense the hunter."
+  :missed      => "was honest, but you sense no hunter there now."
+  :false_alarm => "was false: it showed no hunter, and you sense none there."
   :unobserved  => "has gone cold. You'll never know."
 }
 

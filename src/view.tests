@@ -63,7 +63,7 @@ test "the squid is told of a flash, and later that it was false" {
     The light shows the jellyfish at j5.
     """
   expect last_news(:squid, start, turns[..4])
-    .ends_with("The alarm at j5 was false. There's nothing here for you.")
+    .ends_with("The alarm at j5 was false: it showed no hunter, and you sense none there.")
   expect last_news(:squid, start, turns) == "The jellyfish is upon you, at j5!"
 }
 
@@ -127,12 +127,16 @@ test "the player is shown whoever is lit or touched where it really is, and nobo
 fn truths_about_alarm(then: World, now: World) -> List<(Bool, Text)> {
   site = then.flash else return []
   was_lit = site.distance(then.place(:hunter)) <= 3
-  gap = site.distance(now.place(:hunter))
+  contact = senses.perceive(now, :squid).contacts.hunter
+  is_sensed_there = contact is :toward(_) or (contact is :at(cell) and site.distance(cell) <= 3)
   alarm = "The alarm at {site.name()}"
   [
-    (gap <= 4, "{alarm} was true: the hunter is here."),
-    (was_lit and gap > 3, "{alarm} was honest, but the hunter has gone."),
-    (not was_lit and gap > 3, "{alarm} was false. There's nothing here for you."),
+    (contact != :nothing, "{alarm} was true: you sense the hunter."),
+    (was_lit and not is_sensed_there, "{alarm} was honest, but you sense no hunter there now."),
+    (
+      not was_lit and not is_sensed_there,
+      "{alarm} was false: it showed no hunter, and you sense none there.",
+    ),
     (now.turn - then.turn > 5, "{alarm} has gone cold. You'll never know."),
   ]
 }
