@@ -30,6 +30,12 @@ test "a line that isn't a move costs no turn" {
   expect session.night().now.truth.turn == 0
 }
 
+test "a jellyfish that starts on plankton is shown it" {
+  var session = playing("jellyfish", 16)
+  expect session.night().now.truth.footing(:jellyfish).is_on_plankton
+  expect session.respond("map").contains("J*")
+}
+
 test "an empty line repeats the last order, until it can't be paid for" {
   var session = playing("jellyfish")
   expect session.respond("flash").contains("energy 3/28")
