@@ -39,6 +39,7 @@ The game's `help` gives the numbers for moving, sensing and trust.
   false. Reaching the spot doesn't end the hunt.
 - The computer's squid ignores an alarm beyond its trust, even one that shows the hunter, but always
   chases a wake that it feels for itself.
-- A cell on a map has room for two letters, so if all three creatures share it, J is left out.
+- A cell on a map has room for two marks. Plankton under a creature is drawn as `J*` on a map that
+  doesn't shade that cell. Two creatures hide it, and if all three share a cell, J is left out.
 - An order that's refused or not understood costs no turn.
 - `quit` or the end of input leaves at once, with exit code 0, and reveals nothing.

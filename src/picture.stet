@@ -25,9 +25,14 @@ fn draw_cell(mind: Mind, chart: Chart, places: Trio<Cell?>, cell: Cell) -> Text 
   if here.size > 1 { return here.last_items(2).join("") }
 
   background = shade(chart.chance(cell))
-  mark = if here.first() is some(letter) {
-    letter
-  } else if mind.plankton[cell.index()] > 0 {
+  is_bloom = mind.plankton[cell.index()] > 0
+
+  // A creature that's sensed shades at most one of the player's two maps, so the other has room.
+  if here is [letter] {
+    return "{letter}{background else if is_bloom { "*" } else { " " }}"
+  }
+
+  mark = if is_bloom {
     "*"
   } else {
     background else if percept.is_lit(mind.latest.flash, cell) { "+" } else { "·" }

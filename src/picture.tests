@@ -11,8 +11,10 @@ fn expected_cell(known: Mind, chart: Chart, shown: Trio<Cell?>, cell: Cell) -> T
 
   shades = [" ", "░", "▒", "▓", "█"]
   depth = [0.008, 0.025, 0.08, 0.25].count(least => chart.chance(cell) >= least)
+  has_plankton = known.plankton[cell.index()] > 0
+  if letters.size == 1 and depth == 0 and has_plankton { return "{letters}*" }
   if letters.size == 1 { return "{letters}{shades[depth]}" }
-  if known.plankton[cell.index()] > 0 { return "*{shades[depth]}" }
+  if has_plankton { return "*{shades[depth]}" }
   if depth > 0 { return shades[depth].repeat(2) }
   if known.latest.flash is some(site) and site.distance(cell) <= 3 { "+ " } else { "· " }
 }
