@@ -7,7 +7,14 @@
 - **What is an alarm's outcome?** It's taken to be what the squid finds when it gets there. Seeing
   the light from afar isn't enough to change its trust.
 - **What is an honest alarm?** One whose light showed the hunter. A jellyfish that flashes at a real
-  hunter just beyond the light is still blamed, if the squid arrives and senses no hunter.
+  hunter just beyond the light is still blamed, if the squid arrives and senses no hunter. That's about a
+  third of the alarms found false when the computer plays. It could instead be judged by whether a
+  hunter is in a later flash's light, or cost only 1.
+- **Should a distrustful squid strike at a hunter that's lit beside it?** It doesn't. Light takes the
+  place of a wake, so at trust 0 it pounces on a hunter that dashes by in the dark, and can ignore
+  the same hunter in a flash, two cells away. It could instead attack any hunter seen that close.
+- **Should giving up a night spare a false alarm?** It does: after `reveal`, an alarm that the squid
+  hadn't reached costs no trust. The computer could instead play out the squid's swim.
 - **Who wins when the squid eats the hunter?** Both the squid and the jellyfish, since the alarm is
   meant to be a defense.
 - **Who can flash?** Only the jellyfish.
@@ -39,6 +46,10 @@ The game's `help` gives the numbers for moving, sensing and trust.
   false. Reaching the spot doesn't end the hunt.
 - The computer's squid ignores an alarm beyond its trust, even one that shows the hunter, but always
   chases a wake that it feels for itself.
+- A cell with less than a 0.8% chance isn't shaded, so it looks like one that's ruled out.
+- A map goes by how fast the other can swim and what was felt or seen of it. It doesn't count the
+  other's energy, or draw conclusions from plankton that's found eaten.
+- Enter repeats the last order that was played, and not one that was refused.
 - A cell on a map has room for two marks. Plankton under a creature is drawn as `J*` on a map that
   doesn't shade that cell. Two creatures hide it, and if all three share a cell, J is left out.
 - An order that's refused or not understood costs no turn.

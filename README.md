@@ -58,7 +58,7 @@ move, and `again` or a role's name starts the next night.
 
 **The maps**
 - In every turn of every night, whatever anyone does, no map rules out the true cell. So no map is
-  ever empty.
+  ever empty. But a faint chance isn't shaded, so a creature can be in a cell that looks clear.
 - The minds that the choices were made from are kept unchanged for the replay.
 - Playing a turn never panics, in the rules, the maps or the computer's choices.
 
@@ -74,7 +74,11 @@ move, and `again` or a role's name starts the next night.
 - The proofs count cells with the game's own measure of distance, which is tested.
 
 ## What's only tested
-- That a map allows no more cells than fit what was sensed, and that its chances add up to 1.
+- That a map allows no more cells than fit the wakes, touches and light that were sensed, and that
+  its chances add up to 1.
+- That each sentence of a turn's news is true, and that the screen shows the plankton that's sensed.
+- That the computer's squid catches a hunter that stays at its meal, after an alarm that it trusts
+  within seven cells. The proofs say that its choices are fair and legal, and not that they're good.
 - That legal orders are accepted, the exact cost of a dash, and which of two neighboring
   bearings a wake is given.
 - That the computer's squid stays away once its trust is gone, that each role wins its share of
