@@ -7,9 +7,8 @@
 - **What is an alarm's outcome?** It's taken to be what the squid finds when it gets there. Seeing
   the light from afar isn't enough to change its trust.
 - **What is an honest alarm?** One whose light showed the hunter. A jellyfish that flashes at a real
-  hunter just beyond the light is still blamed, if the squid arrives and senses no hunter. That's about a
-  third of the alarms found false when the computer plays. It could instead be judged by whether a
-  hunter is in a later flash's light, or cost only 1.
+  hunter just beyond the light is still blamed, if the squid arrives and senses no hunter. In the computer's
+  play, about a third of the alarms found false had the hunter one or two cells beyond the light.
 - **Should a distrustful squid strike at a hunter that's lit beside it?** It doesn't. Light takes the
   place of a wake, so at trust 0 it pounces on a hunter that dashes by in the dark, and can ignore
   the same hunter in a flash, two cells away. It could instead attack any hunter seen that close.
