@@ -44,6 +44,25 @@ pub fn expected_lines(known: Mind, title: fn(Role) -> Text, shown: Trio<Cell?>) 
   lines
 }
 
+// Reads back every map in some output, in order. Each is nine rows of 36 characters.
+pub fn read_maps(printed: Str) -> List<List<Text>> {
+  rows = printed.lines().filter(line => line.bytes is ['1'..='9', ' ', ..])
+  var found = List<List<Text>>()
+  for pair in rows.chunks(9) {
+    for start in [2, 41] {
+      found.push(pair.map(row => {
+        row.pad_end(77).char_list()[start..start + 36].map(mark => "{mark}").join("")
+      }))
+    }
+  }
+
+  found
+}
+
+pub fn is_shaded(rows: [Text], cell: Cell) -> Bool {
+  rows[cell.row].char_list()[2 * cell.column + 1] is '.' | '░' | '▒' | '▓' | '█'
+}
+
 test "creatures that share a cell share its two characters" {
   (jellyfish, squid, letters) = each(("e5", "o9", "JH"), ("a4", "e5", "HS"), ("e5", "e5", "HS"))
   known = mind_after(:squid, staged("e5", "n1", "o9"), [])

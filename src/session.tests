@@ -1,3 +1,5 @@
+import ./sea
+
 fn playing(role: Str, seed: Int = 1) -> Session {
   var session = Session.new(seed)
   _ = session.respond(role)
@@ -34,6 +36,43 @@ test "a jellyfish that starts on plankton is shown it" {
   var session = playing("jellyfish", 16)
   expect session.night().now.truth.footing(:jellyfish).is_on_plankton
   expect session.respond("map").contains("J*")
+}
+
+// The answer to the last of these lines, for the jellyfish in sea 16.
+fn answer_in_sea_16(lines: [Str]) -> Text {
+  var session = playing("jellyfish", 16), answer = ""
+  for line in lines { answer = session.respond(line) }
+  answer
+}
+
+test "a faint chance doesn't look like clear water" {
+  hunter = picture.read_maps(answer_in_sea_16(["g", "g", "u"]))[0]
+  expect hunter[0] == "▒▒*▓▒▒....*...· ..........░░░░....░░"
+  expect hunter[1] == "░░▒▒░░░░....· · · ....░░░░▒▒▒▒░░░░▒▒"
+}
+
+test "the replay shows a faint chance under the hunter, and none of the squid there" {
+  answer = answer_in_sea_16(["g", "g", "u", "reveal"])
+  expect answer.lines()[2].starts_with("  Its map of the hunter (<1%)")
+  maps = picture.read_maps(answer)
+  expect maps[0][1] == "░░▒▒░░░░..H.· · · ....░░░░▒▒▒▒░░░░▒▒"
+  expect maps[1][1].char_list()[10..12] == ['H', ' ']
+}
+
+test "a flash leaves no faint chance of a hunter that it shows, or of a squid in its light" {
+  answer = answer_in_sea_16(["g", "g", "u", "u", "r", "f"])
+  expect answer.contains("The light shows the hunter at h3.")
+  maps = picture.read_maps(answer)
+  expect not maps[0].any(row => row.contains("."))
+  expect maps[1][2] == "......*.....+ H * + + ....*.*.....*."
+}
+
+test "after a long wait, only the cells in touch are ruled out" {
+  maps = picture.read_maps(answer_in_sea_16(["wait"; 12]))
+  expect maps[0][5] == "........*...· J*· ..........░░......"
+  drawn = maps[each(0, 1)]
+  unshaded = sea.cells.filter(cell => not picture.is_shaded(drawn, cell))
+  expect unshaded.map(cell => cell.name()) == ["h5", "g6", "h6", "i6", "h7"]
 }
 
 test "an empty line repeats the last order, until it can't be paid for" {
