@@ -19,8 +19,21 @@ fn shade(chance: F64) -> Str? {
   if chance >= 0.008 { "░" } else { none }
 }
 
+spec fn looks_shaded(drawn: Str) -> Bool {
+  drawn.ends_with(".")
+    or drawn.ends_with("░")
+    or drawn.ends_with("▒")
+    or drawn.ends_with("▓")
+    or drawn.ends_with("█")
+}
+
 // Two characters. If all three creatures share a cell, the jellyfish is left out.
 fn draw_cell(mind: Mind, chart: Chart, places: Trio<Cell?>, cell: Cell) -> Text {
+  // Unless creatures share it, a cell is shaded just when the chart hasn't ruled it out.
+  claim if Role.all.count(role => places.of(role) == cell) <= 1 {
+    looks_shaded(result) == chart.allows(cell)
+  }
+
   here = Role.all.filter(role => places.of(role) == cell).map(role => role.letter)
   if here.size > 1 { return here.last_items(2).join("") }
 

@@ -1,4 +1,6 @@
+import ./chart { Chart }
 import ./sea
+import ./world { World }
 
 fn playing(role: Str, seed: Int = 1) -> Session {
   var session = Session.new(seed)
@@ -73,6 +75,42 @@ test "after a long wait, only the cells in touch are ruled out" {
   drawn = maps[each(0, 1)]
   unshaded = sea.cells.filter(cell => not picture.is_shaded(drawn, cell))
   expect unshaded.map(cell => cell.name()) == ["h5", "g6", "h6", "i6", "h7"]
+}
+
+// The maps that were printed are of these charts, and each shades just the cells that it allows.
+fn expect_shades(printed: Str, charts: [Chart], truth: World) {
+  maps = picture.read_maps(printed)
+  expect maps.size == charts.size
+  for index, held in charts {
+    for cell in sea.cells {
+      marks = maps[index][cell.row].char_list()
+      if marks[2 * cell.column + 1] is 'H' | 'S' {
+        expect Role.all.count(role => truth.place(role) == cell) > 1
+        continue
+      }
+
+      expect picture.is_shaded(maps[index], cell) == (held.chance(cell) > 0.0)
+      if cell == truth.place(held.subject) { expect picture.is_shaded(maps[index], cell) }
+    }
+  }
+}
+
+test "a cell with no shade is one that's ruled out, in the dark and in the replay" {
+  set_time_limit(120s)
+  role = each(Role.all)
+  var session = Session.new(each(0..6))
+  var printed = session.begin(role)
+  while session.night().ending() is none {
+    now = session.night().now
+    expect_shades(printed, now.minds.of(role).charts, now.truth)
+    printed = session.respond("auto")
+  }
+
+  for turn in 0..=session.night().past.size {
+    printed = session.respond("{turn}")
+    frame = session.night().frame(turn)
+    expect_shades(printed, Role.all.flat_map(other => frame.minds.of(other).charts), frame.truth)
+  }
 }
 
 test "an empty line repeats the last order, until it can't be paid for" {
