@@ -39,7 +39,8 @@ The game's `help` gives the numbers for moving, sensing and trust.
   false. Reaching the spot doesn't end the hunt.
 - The computer's squid ignores an alarm beyond its trust, even one that shows the hunter close by,
   but always chases a wake that it feels for itself.
-- A cell with less than a 0.8% chance isn't shaded, so it looks like one that's ruled out.
+- The shades `█`, `▓`, `▒` and `░` begin at chances of 25%, 8%, 2.5% and 0.8%. Any smaller chance above
+  zero is shaded `.`, as in `..`, `*.` on plankton and `H.` under a creature.
 - A map goes by how fast the other can swim and what was felt or seen of it. It doesn't count the
   other's energy, or draw conclusions from plankton that's found eaten.
 - Enter repeats the last order that was played, and not one that was refused.

@@ -58,15 +58,17 @@ move, and `again` or a role's name starts the next night.
 
 **The maps**
 - In every turn of every night, whatever anyone does, no map rules out the true cell. So no map is
-  ever empty. But a faint chance isn't shaded, so a creature can be in a cell that looks clear.
+  ever empty.
+- A cell is drawn with a shade just when its map gives it a chance, however small. The exception is
+  a cell that two or three creatures share, where their letters leave no room.
 - The minds that the choices were made from are kept unchanged for the replay.
 - Playing a turn never panics, in the rules, the maps or the computer's choices.
 
 ## Where the proofs stop
 - They end at the text that the session returns. That the program prints just that text is tested.
-- They say that the screen can't depend on what's hidden, and not that it's drawn right. The screen
-  and the replay's letters, shades and percentages are tested, character by character, against a
-  plain model.
+- They say that the screen can't depend on what's hidden, and whether a cell gets a shade, but not
+  which shade, or that each cell of the right map is put in its place. The screen and the replay's
+  letters, shades and percentages are tested, character by character, against a plain model.
 - Reading orders, building text and setting up a night aren't proved to be free of panics, and the
   proofs say nothing of a call that has one.
 - The sea and the dice come from one seed. That the dice tell nothing of the sea isn't proved, and

@@ -16,7 +16,8 @@ fn shade(chance: F64) -> Str? {
   if chance >= 0.25 { return "█" }
   if chance >= 0.08 { return "▓" }
   if chance >= 0.025 { return "▒" }
-  if chance >= 0.008 { "░" } else { none }
+  if chance >= 0.008 { return "░" }
+  if chance > 0.0 { "." } else { none }
 }
 
 spec fn looks_shaded(drawn: Str) -> Bool {

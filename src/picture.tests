@@ -9,8 +9,10 @@ fn expected_cell(known: Mind, chart: Chart, shown: Trio<Cell?>, cell: Cell) -> T
   if shown.squid == cell { letters.add("S") }
   if letters.size > 1 { return letters.last_bytes(2) }
 
-  shades = [" ", "░", "▒", "▓", "█"]
-  depth = [0.008, 0.025, 0.08, 0.25].count(least => chart.chance(cell) >= least)
+  shades = [" ", ".", "░", "▒", "▓", "█"]
+  chance = chart.chance(cell)
+  faintest = if chance > 0.0 { 1 } else { 0 }
+  depth = faintest + [0.008, 0.025, 0.08, 0.25].count(least => chance >= least)
   has_plankton = known.plankton[cell.index()] > 0
   if letters.size == 1 and depth == 0 and has_plankton { return "{letters}*" }
   if letters.size == 1 { return "{letters}{shades[depth]}" }

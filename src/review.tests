@@ -37,6 +37,7 @@ test "the maps are the ones that each mind held then, under the true positions" 
         at = 2 + 39 * panel + 2 * cell.column
         is_shaded = row.get(at + 1) is some('░' | '▒' | '▓' | '█')
         expect is_shaded == (chart.chance(cell) >= 0.008)
+        expect (row.get(at + 1) == '.') == (0.0 < chart.chance(cell) < 0.008)
         expect (row[at] is 'J' | 'H' | 'S')
           == Role.all.any(other => frame.truth.place(other) == cell)
       }

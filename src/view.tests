@@ -17,12 +17,12 @@ test "the maps show the light, the plankton and the odds, and not the hidden hun
       Where the jellyfish may be             Where the hunter may be
       a b c d e f g h i j k l m n o p q r    a b c d e f g h i j k l m n o p q r
       ~~ twilight ~~~~~~~~~~~~~~~~~~~~~~~~   ~~ twilight ~~~~~~~~~~~~~~~~~~~~~~~~
-    1 · · · · · · · · · · · · · · · · · ·    · ░░░░▒▒▒▒▒▒░░░░░░░░░░░░· · · · · ·
-    2 · · · · + · · · · · · · · · · · · ·    · ░░▓▓▒▒+ ▒▒▒▒░░░░░░░░░░· · · ░░░░·
-    3 · · · + + + · · · · · · · · · · · ·    · ▒▒▒▒+ + + ▒▒▒▒░░░░░░· · · · · ░░·
+    1 · · · · · · · · · · · · · · · · · ·    ..░░░░▒▒▒▒▒▒░░░░░░░░░░░░............
+    2 · · · · + · · · · · · · · · · · · ·    ..░░▓▓▒▒+ ▒▒▒▒░░░░░░░░░░......░░░░..
+    3 · · · + + + · · · · · · · · · · · ·    ..▒▒▒▒+ + + ▒▒▒▒░░░░░░......· ..░░..
       ~~ midnight ~~~~~~~~~~~~~~~~~~~~~~~~   ~~ midnight ~~~~~~~~~~~~~~~~~~~~~~~~
-    4 · · + + + + + · · · · · · · · · · ·    ░░░░+ + + + + ░░░░· · · · · · · · ·
-    5 · + * + J█+ + + · · · · · · · · · ·    · + * + J + + + · · · · · · · · · ·
+    4 · · + + + + + · · · · · · · · · · ·    ░░░░+ + + + + ░░░░........· · · ....
+    5 · + * + J█+ + + · · · · · · · · · ·    ..+ * + J + + + ........· · · · · ..
     6 · · + + + + + · · · · · · · · · · ·    · · + + + + + · · · · · · · · · · ·
       ~~ abyss ~~~~~~~~~~~~~~~~~~~~~~~~~~~   ~~ abyss ~~~~~~~~~~~~~~~~~~~~~~~~~~~
     7 · · · + + + · · · · · · · · · · · ·    · · · + + + · · · · · · · · · · · ·
