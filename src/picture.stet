@@ -7,8 +7,10 @@ import ./sea { Cell, Layer }
 
 const panel_width = 2 * sea.width
 
-pub const legend =
-  "J jellyfish   H hunter   S squid   * plankton   + lit   ░▒▓█ likely to likeliest"
+pub const legend = """
+  J jellyfish   H hunter   S squid   * plankton   + lit
+  · ruled out   .. a faint chance   ░▒▓█ likely to likeliest
+  """
 
 pub data Panel { title: Text, chart: Chart }
 

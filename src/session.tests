@@ -47,6 +47,35 @@ fn answer_in_sea_16(lines: [Str]) -> Text {
   answer
 }
 
+test "the legend explains a faint chance and none, at dusk and in the help" {
+  var session = Session.new(16)
+  opening = session.begin(:jellyfish)
+  legend = """
+    J jellyfish   H hunter   S squid   * plankton   + lit
+    · ruled out   .. a faint chance   ░▒▓█ likely to likeliest
+    """
+  expect opening.contains("\n{legend}\n\n  Where the hunter may be")
+  expect session.respond("help").ends_with("\n{legend}")
+}
+
+test "no chance is faint at dusk" {
+  var session = Session.new(16)
+  expect session.begin(:jellyfish).contains("""
+      ~~ twilight ~~~~~~~~~~~~~~~~~~~~~~~~   ~~ twilight ~~~~~~~~~~~~~~~~~~~~~~~~
+    1 ▒▒*▒▒▒▒▒· * · · · · · ▒▒▒▒▒▒▒▒▒▒▒▒▒▒   · * · · · * · · · · · · · · · · · ·
+    2 ▒▒▒▒▒▒· · · · · · · · · ▒▒▒▒▒▒▒▒▒▒▒▒   · · · · · · · · · · · · · · · · · ·
+    3 ▒▒▒▒· * · · · · * · · · · *▒*▒▒▒▒▒*▒   · · · * · · · · * · · · · * * · · *
+      ~~ midnight ~~~~~~~~~~~~~~~~~~~~~~~~   ~~ midnight ~~~~~~~~~~~~~~~~~~~~~~~~
+    4 · * · · · · · · · · · * · · · · · ·    · * · · · · · · · · · * · · · · · ·
+    5 · · · * * · · · · · · · · · * · · ·    · · · * * · · · · · · · · · * · · ·
+    6 · · · · * · · J*· · · · · · · · · ·    · · · · * · · J*· · · · · · · · · ·
+      ~~ abyss ~~~~~~~~~~~~~~~~~~~~~~~~~~~   ~~ abyss ~~~~~~~~~~~~~~~~~~~~~~~~~~~
+    7 · · · · · · · · · · · · · · · · · ·    · · · · · · · · · · · · · · · ▒▒▒▒▒▒
+    8 · · * · · · · · · · · · · · · · * ·    ▒▒· * · · · · · · · · · · · ▒▒▒▒*▒▒▒
+    9 · · · · · * · · * · · · · · · · · ·    ▒▒▒▒· · · * · · * · · · · ▒▒▒▒▒▒▒▒▒▒
+    """)
+}
+
 test "a faint chance doesn't look like clear water" {
   hunter = picture.read_maps(answer_in_sea_16(["g", "g", "u"]))[0]
   expect hunter[0] == "▒▒*▓▒▒....*...· ..........░░░░....░░"
