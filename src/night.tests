@@ -60,6 +60,14 @@ pub fn feel_alike(night: Night, other: Night, role: Role) -> Bool {
   senses.perceive(night.now.truth, role) == senses.perceive(other.now.truth, role)
 }
 
+test "two nights that start the hunter in the same cell give every creature different dice" {
+  var first = random.new(0), second = random.new(12)
+  (a, b) = (at_dusk(edit first, 4), at_dusk(edit second, 4))
+  expect a.now.truth.place(:hunter) == at("r1") and b.now.truth.place(:hunter) == at("r1")
+  role = each(Role.all)
+  expect instinct.state(a.instincts.of(role)) != instinct.state(b.instincts.of(role))
+}
+
 test "every role wins its share of nights" {
   expect tally(each(:hunter_eaten, :jellyfish_eaten, :jellyfish_full), :natural, 4) >= 10
 }
