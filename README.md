@@ -40,6 +40,8 @@ move, and `again` or a role's name starts the next night.
   dusk. The computer makes the same choices for it in both.
 - If that creature is yours, the game opens with the same text, plays or refuses the same orders,
   and answers every line with the same text, until the dark lifts.
+- Once a night's sea is drawn, put any other in its place, with the creatures and the plankton
+  elsewhere. Every creature gets the same dice.
 - The dark lifts only when the night ends or you give it up, and you can't go back into that night.
 
 **Moving and energy**
@@ -71,8 +73,9 @@ move, and `again` or a role's name starts the next night.
   letters, shades and percentages are tested, character by character, against a plain model.
 - Reading orders, building text and setting up a night aren't proved to be free of panics, and the
   proofs say nothing of a call that has one.
-- The sea and the dice come from one seed. That the dice tell nothing of the sea isn't proved, and
-  the seed is printed, so you can always dive into a sea that you've already seen.
+- The dice are drawn after the sea, from the same generator. That drawing the sea only moves the
+  generator on is tested, and its numbers are trusted to be unrelated. The seed gives both, and it's
+  printed, so you can always dive into a sea that you've already seen.
 - The proofs count cells with the game's own measure of distance, which is tested.
 
 ## What's only tested

@@ -58,6 +58,23 @@ fn mind_at_dusk(truth: World, role: Role, trust_level: trust.Level) -> Mind {
   mind.at_dusk(senses.perceive(truth, role), trust_level)
 }
 
+// A night that begins in this sea. The creatures' dice are drawn from `rng`.
+fn at_dusk_in(truth: World, edit rng: random.Rng, trust_level: trust.Level) -> Night {
+  proved require world.are_starting_places(truth.places())
+  proved require truth.turn == 0 and truth.flash is none
+
+  claim result.now.truth == truth
+  claim every role: Role {
+    identical(result.now.minds.of(role), mind.at_dusk(senses.perceive(truth, role), trust_level))
+  }
+
+  minds = trio(role => mind_at_dusk(truth, role, trust_level))
+  Night {
+    now: Frame { actions: trio(_ => Action.rest), truth, minds },
+    instincts: trio(_ => Instinct.new(random.new(rng.next()))),
+  }
+}
+
 pub fn at_dusk(edit rng: random.Rng, trust_level: trust.Level) -> Night {
   claim result.ending() is none
   claim result.now.trust().level == trust_level
@@ -69,11 +86,7 @@ pub fn at_dusk(edit rng: random.Rng, trust_level: trust.Level) -> Night {
   }
 
   truth = world.at_dusk(edit rng)
-  minds = trio(role => mind_at_dusk(truth, role, trust_level))
-  Night {
-    now: Frame { actions: trio(_ => Action.rest), truth, minds },
-    instincts: trio(_ => Instinct.new(random.new(rng.next()))),
-  }
+  at_dusk_in(truth, edit rng, trust_level)
 }
 
 pub fn Night.ending(self) -> Ending? { @now.truth.ending() }
@@ -272,4 +285,23 @@ pub fn the_computer_acts_only_on_what_it_senses(
     a.now.actions.of(role) == b.now.actions.of(role)
       and (are_alike_for(role, a, b) or not feel_the_same(role, a, b))
   )
+}
+
+// The dice tell nothing of the sea. Once a night's sea has been drawn, put any other in its place,
+// and every creature still gets the same dice. Like the last, it's only here to be proved.
+pub fn the_dice_are_the_same_in_any_sea(
+  edit rng: random.Rng,
+  other_sea: World,
+  trust_level: trust.Level,
+) -> ProofOnly<Bool> {
+  proved require world.are_starting_places(other_sea.places())
+  proved require other_sea.turn == 0 and other_sea.flash is none
+
+  claim result
+
+  var after_the_sea = copy rng
+  _ = world.at_dusk(edit after_the_sea)
+  swapped = at_dusk_in(other_sea, edit after_the_sea, trust_level)
+  real = at_dusk(edit rng, trust_level)
+  proof_only(identical(real.instincts, swapped.instincts))
 }

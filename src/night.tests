@@ -68,6 +68,16 @@ test "two nights that start the hunter in the same cell give every creature diff
   expect instinct.state(a.instincts.of(role)) != instinct.state(b.instincts.of(role))
 }
 
+test "every creature would have had the same dice in any other sea" (seed: Int, other_seed: Int) {
+  var rng = random.new(seed), after_the_sea = random.new(seed), elsewhere = random.new(other_seed)
+  _ = world.at_dusk(edit after_the_sea)
+  swapped = at_dusk_in(world.at_dusk(edit elsewhere), edit after_the_sea, 4)
+  real = at_dusk(edit rng, 4)
+  for role in Role.all {
+    expect instinct.state(real.instincts.of(role)) == instinct.state(swapped.instincts.of(role))
+  }
+}
+
 test "every role wins its share of nights" {
   expect tally(each(:hunter_eaten, :jellyfish_eaten, :jellyfish_full), :natural, 4) >= 10
 }

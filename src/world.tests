@@ -9,6 +9,18 @@ test "at dusk each creature is in its own layer, and there's enough to eat" (see
   expect sea.cells.sum(cell => start.plankton[cell.index()] * cell.layer().nourishment) == 78
 }
 
+// The creatures' dice are drawn next, so anything else could carry the sea into them.
+test "drawing a sea only moves the generator on" (seed: Int) {
+  var rng = random.new(seed), plain = random.new(seed)
+  _ = at_dusk(edit rng)
+  states = List.filled_by(2000, _ => {
+    _ = plain.next()
+    plain.stand_in()
+  })
+
+  expect states.has(rng.stand_in())
+}
+
 test "swimming is free, dashing isn't, and resting restores a predator" {
   moved = staged("h5", "a1", "o9").after(acts(to("h4"), to("b2"), to("n9")))
   expect trio(role => moved.place(role).name())
