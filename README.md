@@ -40,8 +40,8 @@ move, and `again` or a role's name starts the next night.
   dusk. The computer makes the same choices for it in both.
 - If that creature is yours, the game opens with the same text, plays or refuses the same orders,
   and answers every line with the same text, until the dark lifts.
-- Once a night's sea is drawn, put any other in its place, with the creatures and the plankton
-  elsewhere. Every creature gets the same dice.
+- Once a night's sea is drawn, put in its place any other that a night could start with, wherever
+  the creatures and the plankton are. Every creature gets the same dice.
 - The dark lifts only when the night ends or you give it up, and you can't go back into that night.
 
 **Moving and energy**
@@ -61,8 +61,8 @@ move, and `again` or a role's name starts the next night.
 **The maps**
 - In every turn of every night, whatever anyone does, no map rules out the true cell. So no map is
   ever empty.
-- A cell is drawn with a shade just when its map gives it a chance, however small. The exception is
-  a cell that two or three creatures share, where their letters leave no room.
+- A cell's second character is a shade just when its map gives it a chance, however small. The
+  exception is a cell that two or three creatures share, where their letters leave no room.
 - The minds that the choices were made from are kept unchanged for the replay.
 - Playing a turn never panics, in the rules, the maps or the computer's choices.
 
