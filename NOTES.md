@@ -16,17 +16,26 @@ None.
    thinks that the other could be there. A cell that creatures share has room only for their letters.
 9. No map shades a cell that its creature has ruled out.
 10. A creature's dice tell it nothing of where the others or the plankton are.
+11. Stopping and resuming never changes a season. I can't take back a turn, dodge a false alarm or
+    re-enter a night that I've seen.
+12. Nothing that I do changes the rival's nights, they never touch mine, and I learn nothing of one
+    until my own night in that sea is over.
+13. Each night of a season is scored exactly once, by how it ended.
 
 ## Other rules
-The game's `help` gives the numbers for moving, sensing and trust.
+The game's `help` gives the numbers for moving, sensing, trust, wounds and points.
 - At dusk the hunter is in the twilight, the jellyfish in the midnight and the squid in the abyss,
   at least 9 cells apart. Everyone sees where the plankton is then, and later only by touch or light.
 - A bloom has two mouthfuls, worth 3, 2 or 1 energy from the top layer down, and doesn't grow back.
 - Only where a move ends matters. Creatures can pass each other, and share a cell.
-- Bites don't heal. A jellyfish that has just been bitten can swim or flash, but can't graze.
+- Bites don't heal during a night. A jellyfish that has just been bitten can swim or flash, but can't
+  graze. Wounds from the night before don't stop it from grazing.
+- Outside a season, every night starts with no bites. In one, the hunter knows the jellyfish's wounds
+  at dusk, as it knows its bites, and the squid isn't told.
 - When the squid eats the hunter, the jellyfish wins too.
 - If endings coincide, the squid's catch comes first, then the fatal bite, a full jellyfish and dawn.
-- Trust runs from 0 to 5, and starts at 4. It's kept until the program ends, whoever plays the squid.
+- Trust runs from 0 to 5, and starts at 4. It's kept until the program ends, whoever plays the squid,
+  or in a season, until the season does.
 - Everyone is told the squid's trust at dusk. During the night only the squid knows it.
 - An alarm's outcome is what the squid finds when it gets there. It sees a flash however far off it
   is, but that alone doesn't change its trust.
@@ -48,3 +57,13 @@ The game's `help` gives the numbers for moving, sensing and trust.
   doesn't shade that cell. Two creatures hide it, and if all three share a cell, J is left out.
 - An order that's refused or not understood costs no turn.
 - `quit` or the end of input leaves at once, with exit code 0, and reveals nothing.
+- A season has the seas and dice that the same seed and `again` give outside one.
+- A season begins, and its file is made, once the role is known. Leaving before that writes nothing.
+- Between a season's nights, naming my own role changes nothing, so it does what `again` does.
+- `score` and `rival` are orders only in a season. `rival` shows the latest night, and is refused in
+  the dark even if earlier nights are over.
+- A season's seed is given after the fifth night's score. No message gives it earlier, not even the
+  one that refuses another seed.
+- A resumed season shows again all that its latest move showed: the opening at dusk, the screen and
+  news after a turn, or the maps, alarms, ending and score. Enter then replays from dusk.
+- Only a new night, a turn and giving up write to a season's file. Looking at a season never does.
