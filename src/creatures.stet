@@ -8,6 +8,7 @@ pub const least_starting_distance = 9
 
 pub type Energy = Int where 0 <= it <= 28
 pub type Bites = Int where 0 <= it <= fatal_bites
+pub type Wounds = Int where 0 <= it <= fatal_bites / 2  // The bites that a night starts with.
 
 // `speed` is the most cells in one move, and `hearing` is how far off it feels a gentle wake.
 pub table Role | letter: Str | home: Layer | speed: Int | hearing: Int | first_energy: Energy

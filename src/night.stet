@@ -1,7 +1,7 @@
 // One game, from dusk to its ending. It passes each mind its own percepts, and keeps every turn.
 import random
 import ./chart { Step }
-import ./creatures { Action, Role, Trio, trio }
+import ./creatures { Action, Role, Trio, Wounds, trio }
 import ./instinct { Instinct }
 import ./mind { Mind }
 import ./percept
@@ -75,9 +75,9 @@ fn at_dusk_in(truth: World, edit rng: random.Rng, trust_level: trust.Level) -> N
   }
 }
 
-pub fn at_dusk(edit rng: random.Rng, trust_level: trust.Level) -> Night {
+pub fn at_dusk(edit rng: random.Rng, trust_level: trust.Level, wounds: Wounds = 0) -> Night {
   claim result.ending() is none
-  claim result.now.trust().level == trust_level
+  claim result.now.trust().level == trust_level and result.now.truth.bites == wounds
   claim every role: Role {
     identical(
       result.now.minds.of(role),
@@ -85,11 +85,16 @@ pub fn at_dusk(edit rng: random.Rng, trust_level: trust.Level) -> Night {
     )
   }
 
-  truth = world.at_dusk(edit rng)
+  truth = World { ..world.at_dusk(edit rng), bites: wounds }
   at_dusk_in(truth, edit rng, trust_level)
 }
 
 pub fn Night.ending(self) -> Ending? { @now.truth.ending() }
+
+// The bites that the jellyfish takes into a season's next night.
+pub fn Night.wounds(self) -> Wounds {
+  if @ending() == :jellyfish_eaten { 0 } else { @now.truth.bites / 2 }
+}
 
 pub fn Night.frame(self, turn: Int) -> read Frame {
   if turn == @past.size { @now } else { @past[turn] }
@@ -293,6 +298,7 @@ pub fn the_dice_are_the_same_in_any_sea(
   edit rng: random.Rng,
   other_sea: World,
   trust_level: trust.Level,
+  wounds: Wounds,
 ) -> ProofOnly<Bool> {
   proved require world.are_starting_places(other_sea.places())
   proved require other_sea.turn == 0 and other_sea.flash is none
@@ -302,6 +308,6 @@ pub fn the_dice_are_the_same_in_any_sea(
   var after_the_sea = copy rng
   _ = world.at_dusk(edit after_the_sea)
   swapped = at_dusk_in(other_sea, edit after_the_sea, trust_level)
-  real = at_dusk(edit rng, trust_level)
+  real = at_dusk(edit rng, trust_level, wounds)
   proof_only(identical(real.instincts, swapped.instincts))
 }

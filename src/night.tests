@@ -78,6 +78,31 @@ test "every creature would have had the same dice in any other sea" (seed: Int, 
   }
 }
 
+test "wounds change neither the sea nor the dice" (seed: Int, wounds: Wounds) {
+  var rng = random.new(seed), other = random.new(seed)
+  (whole, wounded) = (at_dusk(edit rng, 4), at_dusk(edit other, 4, wounds))
+  expect wounded.now.truth == World { ..whole.now.truth, bites: wounds }
+  expect rng.next() == other.next()
+  for role in Role.all {
+    expect instinct.state(wounded.instincts.of(role)) == instinct.state(whole.instincts.of(role))
+    expect wounded.now.minds.of(role).latest.bites == if role == :squid { none } else { wounds }
+  }
+}
+
+test "half of the bites carry over, rounded down, or none if the jellyfish was eaten" {
+  (bites, wounds) = each((0, 0), (1, 0), (2, 1), (3, 1), (4, 2), (5, 0))
+  expect starting_from(World { ..staged("j4", "a1", "o9"), bites }).wounds() == wounds
+}
+
+test "five bites in all finish a wounded jellyfish" {
+  var night = starting_from(World { ..staged("j5", "a3", "r9"), bites: 2 })
+  set_the_table(edit night, at("r9"))
+  night.advance(acts())
+  expect night.ending() is none
+  night.advance(acts())
+  expect night.ending() == :jellyfish_eaten
+}
+
 test "every role wins its share of nights" {
   expect tally(each(:hunter_eaten, :jellyfish_eaten, :jellyfish_full), :natural, 4) >= 10
 }
