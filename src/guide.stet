@@ -21,6 +21,17 @@ pub const review_prompt = """
   Or dive again: again, jellyfish, hunter, squid, or quit?
   """
 
+// What's on offer once a night of a season is over.
+pub fn season_prompt(is_season_over: Bool) -> Text {
+  next = if is_season_over {
+    "The season is over. Look back, or quit?"
+  } else {
+    "Or go on to the next night: again, or quit?"
+  }
+
+  "Look back with Enter (the next maps), a turn's number, log, rival or score.\n{next}"
+}
+
 pub fn briefing(role: Role) -> Text {
   match role {
     :jellyfish => """

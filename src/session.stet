@@ -7,6 +7,8 @@ import ./night { Night }
 import ./orders { Order }
 import ./picture
 import ./review
+import ./score { nights_per_season }
+import ./season { Season }
 import ./trust
 import ./view
 
@@ -19,13 +21,23 @@ type Ruling = allowed(Action) | refused(Text)
 // back.
 type Stage = in_the_dark(last_choice: Choice?) | revealed(shown_turn: Int)
 
-type Game { player: Role, night: Night, stage: Stage = :in_the_dark(none) }
+// Each night of a season hands `season` on to the next.
+type Game { player: Role, night: Night, stage: Stage = :in_the_dark(none), season: Season? = none }
 
-pub type Session { rng: random.Rng, game: Game? = none, pub readonly is_over: Bool = false }
+pub type Session {
+  rng: random.Rng,
+  season_seed: Int? = none,  // If there is one, the first night begins a season.
+  game: Game? = none,
+  pub readonly is_over: Bool = false,
+}
   // A night that has ended is always revealed.
   claim if @game is some(game) and game.stage is :in_the_dark(_) { game.night.ending() is none }
 
 pub fn Session.new(seed: Int) -> Session { Session { rng: random.new(seed) } }
+
+pub fn Session.for_season(seed: Int) -> Session {
+  Session { rng: random.new(seed), season_seed: seed }
+}
 
 fn parse_role(word: Str) -> Role? {
   Role.all.first_where(role => word == role.name or word == role.letter.lower_ascii())
@@ -41,12 +53,21 @@ fn role_for_next_night(words: [Str], last_role: Role) -> Role? {
 
 fn Game.mind(self) -> read Mind { @night.now.minds.of(@player) }
 
+// Which night of the season this is. Outside a season, it's empty.
+fn Game.heading(self) -> Text {
+  current = @season else return ""
+  number = current.results.size + if @stage is :in_the_dark(_) { 1 } else { 0 }
+  "\nNight {number} of {nights_per_season}.\n"
+}
+
 fn Game.lift_the_dark(edit self, outcome: Str) -> Text {
   claim @stage is :revealed(_) and identical(@night, old @night)
 
   last_turn = @night.past.size
   @stage = :revealed(last_turn)
-  "\n{review.maps(@night, last_turn)}\n\n{review.alarms(@night)}\n\n{outcome}"
+  told = "\n{review.maps(@night, last_turn)}\n\n{review.alarms(@night)}\n\n{outcome}"
+  edit current = @season else return told
+  "{told}\n\n{current.finish_night(@night.ending())}"
 }
 
 // It's given only the player's mind, so that a refusal can't give anything away.
@@ -144,14 +165,22 @@ spec fn Session.trust_level(self) -> Int {
   if @game is some(game) { game.night.now.trust().level } else { 4 }
 }
 
-// Begins a night, and returns its opening lines. The squid keeps its trust from the night before.
+// Begins a night, and returns its opening lines. The squid keeps its trust from the night before,
+// and in a season the jellyfish keeps its wounds.
 pub fn Session.begin(edit self, player: Role) -> Text uses nothing {
   claim @trust_level() == (old self).trust_level()
 
   trust_level = if @game is some(last) { last.night.now.trust().level } else { trust.first_level }
-  game = Game { player, night: night.at_dusk(edit @rng, trust_level) }
+  wounds = if @game is some(last) and last.season is not none { last.night.wounds() } else { 0 }
+  current = if @game is some(last) {
+    last.season
+  } else {
+    @season_seed.map(seed => Season.new(seed, player))
+  }
+
+  game = Game { player, night: night.at_dusk(edit @rng, trust_level, wounds), season: current }
   dusk = "Dusk falls. The squid's trust in alarms is {trust_level} out of {trust.highest}."
-  opening = "\n{guide.briefing(player)}\n\n{dusk}\n{picture.legend}\n\n{view.screen(game.mind())}"
+  opening = "{game.heading()}\n{guide.briefing(player)}\n\n{dusk}\n{picture.legend}\n\n{view.screen(game.mind())}"
   @game = game
   opening
 }
@@ -160,6 +189,7 @@ pub fn Session.prompt(self) -> Text uses nothing {
   game = @game else return guide.role_prompt
   match game.stage {
     :in_the_dark(_) => guide.prompt(game.player)
+    :revealed(_) if game.season is some(current) => guide.season_prompt(current.is_over())
     :revealed(_) => guide.review_prompt
   }
 }
@@ -191,9 +221,21 @@ pub fn Session.respond(edit self, line: Str) -> Text uses nothing {
     return "That isn't one of the three."
   }
 
+  if game.season is some(current) {
+    match (words, game.stage) {
+      (["score"], _) => return current.score()
+      (["rival"], :in_the_dark(_)) => return "The rival's night stays dark until yours is over."
+      (["rival"], :revealed(_)) => return current.rivals_log()
+      else => {}
+    }
+  }
+
   match game.stage {
     :in_the_dark(last_choice) => game.respond_in_the_dark(words, last_choice)
-    :revealed(_) if role_for_next_night(words, game.player) is some(role) => @begin(role)
+    :revealed(_) if role_for_next_night(words, game.player) is some(role) => {
+      if game.season is some(current) and current.refusal(role) is some(why) { return why }
+      @begin(role)
+    }
     :revealed(shown_turn) => game.respond_in_review(words, shown_turn)
   }
 }

@@ -205,26 +205,43 @@ table Typed  | line: Str {
   log        | "log"
   first_turn | "1"
   again      | "again"
+  hunter     | "hunter"
+  score      | "score"
+  rival      | "rival"
 }
 
 type Line = known(Typed) | noise(Text)
+
+fn Line.text(self) -> Str {
+  match self {
+    :known(typed) => typed.line
+    :noise(text) => text
+  }
+}
+
+fn expect_80_columns(take session: Session, role: Role, lines: [Text]) {
+  var printed = session.begin(role)
+  for line in lines {
+    printed += "\n{session.prompt()}\n"
+    printed += session.respond(line)
+  }
+
+  for shown in printed.lines() { expect shown.char_count() <= 80 }
+}
 
 test "whatever is typed, the game goes on and fits in 80 columns" (
   seed: Int,
   role: Role,
   lines: List<Line>,
 ) {
-  var session = Session.new(seed)
-  var printed = session.begin(role)
-  for line in lines {
-    printed += "\n{session.prompt()}\n"
-    printed += session.respond(match line {
-      :known(typed) => typed.line
-      :noise(text) => text
-    })
-  }
+  expect_80_columns(Session.new(seed), role, lines.map(line => "{line.text()}"))
+}
 
-  for shown in printed.lines() { expect shown.char_count() <= 80 }
+test "so does a season, to its end and beyond" (seed: Int, role: Role, lines: List<Line>) {
+  set_time_limit(120s)
+  typed = lines.map(line => "{line.text()}")
+  the_rest = "reveal again ".repeat(5).words().map(word => "{word}")
+  expect_80_columns(Session.for_season(seed), role, typed + the_rest + typed.first_items(5))
 }
 
 test "all that's printed in the dark is the same in two seas that feel the same" {
