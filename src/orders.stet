@@ -2,7 +2,17 @@
 import ./creatures { Action, Role }
 import ./sea { Cell }
 
-pub type Order = act(Action) | steps(across: Int, down: Int) | swim_toward(Cell) | dash_toward(Cell)
+// No line is longer than this. The range keeps a count from a season's file from overflowing.
+pub type Steps = Int where -Size.largest() <= it <= Size.largest()
+
+pub type Order =
+  | act(Action)
+  | steps(across: Steps, down: Steps)
+  | swim_toward(Cell)
+  | dash_toward(Cell)
+
+// `auto` leaves the choice to the creature's instinct.
+pub type Choice = auto | order(Order)
 
 pub type OutOfBounds {}
 

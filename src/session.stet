@@ -4,16 +4,13 @@ import ./creatures { Action, Role }
 import ./guide
 import ./mind { Mind }
 import ./night { Night }
-import ./orders { Order }
+import ./orders { Choice, Order }
 import ./picture
 import ./review
 import ./score { nights_per_season }
-import ./season { Season }
+import ./season { History, Move, Season }
 import ./trust
 import ./view
-
-// `auto` leaves the choice to the creature's instinct.
-type Choice = auto | order(Order)
 
 type Ruling = allowed(Action) | refused(Text)
 
@@ -70,6 +67,15 @@ fn Game.lift_the_dark(edit self, outcome: Str) -> Text {
   "{told}\n\n{current.finish_night(@night.ending())}"
 }
 
+fn Game.note(edit self, move: Move) {
+  if edit @season is some(current) { current.note(move) }
+}
+
+fn Game.give_up(edit self) -> Text {
+  @note(:give_up)
+  @lift_the_dark("You give up the night.")
+}
+
 // It's given only the player's mind, so that a refusal can't give anything away.
 fn ruling(order: Order, known: Mind) -> Ruling {
   claim if result is :allowed(action) { known.latest.footing.refusal(action) is none }
@@ -115,6 +121,7 @@ fn Game.take_turn(edit self, choice: Choice) -> Text {
   }
 
   @stage = :in_the_dark(choice)
+  @note(:turn(choice))
   before = copy @mind()
   @night.play(@player, action)
   if @night.ending() is some(ending) { return @lift_the_dark(review.outcome(ending, @player)) }
@@ -134,7 +141,7 @@ fn Game.respond_in_the_dark(edit self, words: [Str], last_choice: Choice?) -> Te
     [] => @take_turn(last_choice else return "There's no order to repeat yet.")
     ["auto"] => @take_turn(:auto)
     ["map"] => view.screen(@mind())
-    ["reveal"] => @lift_the_dark("You give up the night.")
+    ["reveal"] => @give_up()
     else => @take_turn(:order(orders.parse(words) else return "That isn't an order. Try help."))
   }
 }
@@ -178,7 +185,8 @@ pub fn Session.begin(edit self, player: Role) -> Text uses nothing {
     @season_seed.map(seed => Season.new(seed, player))
   }
 
-  game = Game { player, night: night.at_dusk(edit @rng, trust_level, wounds), season: current }
+  var game = Game { player, night: night.at_dusk(edit @rng, trust_level, wounds), season: current }
+  if @game is not none { game.note(:next_night) }
   dusk = "Dusk falls. The squid's trust in alarms is {trust_level} out of {trust.highest}."
   opening = "{game.heading()}\n{guide.briefing(player)}\n\n{dusk}\n{picture.legend}\n\n{view.screen(game.mind())}"
   @game = game
@@ -238,6 +246,37 @@ pub fn Session.respond(edit self, line: Str) -> Text uses nothing {
     }
     :revealed(shown_turn) => game.respond_in_review(words, shown_turn)
   }
+}
+
+// What has to be saved. It's none outside a season, and until the first night has begun.
+pub fn Session.history(self) -> History? { @game?.season?.history }
+
+// Makes a move of a season again, and returns what it showed, or none if it can't be made now.
+fn Session.redo(edit self, move: Move) -> Text? {
+  edit game = @game else return none
+  match (game.stage, move) {
+    (:in_the_dark(_), :turn(:order(order))) if ruling(order, game.mind()) is :refused(_) => none
+    (:in_the_dark(_), :turn(choice)) => game.take_turn(choice)
+    (:in_the_dark(_), :give_up) => game.give_up()
+    (:revealed(_), :next_night) if game.season is some(current) and not current.is_over() =>
+      @begin(game.player)
+    else => none
+  }
+}
+
+// Plays a season again up to where it stopped, and returns it with what its latest move showed.
+// It's none if no season could have had this history.
+pub fn resume(history: History) -> (Session, Text)? uses nothing {
+  var resumed = Session.for_season(history.seed)
+  var shown = resumed.begin(history.role)
+  for move in history.moves { shown = try resumed.redo(move) }
+
+  // An opening already says which night it is.
+  if history.moves.last() is some(:turn(_) | :give_up) and resumed.game is some(game) {
+    shown = "{game.heading()}{shown}"
+  }
+
+  (resumed, shown)
 }
 
 // Two games in the dark that the player can't tell apart. The seas and the other minds may differ.
