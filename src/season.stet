@@ -1,4 +1,5 @@
 // What a season keeps from night to night, besides the trust and wounds that are in the sea.
+import bytes { Bytes }
 import ./creatures { Role }
 import ./orders { Choice }
 import ./review
@@ -12,6 +13,8 @@ pub type Move = turn(Choice) | give_up | next_night
 
 // All that has happened since the first dusk. Playing the moves again gives the same season.
 pub data History { seed: Int, role: Role, moves: List<Move> = [] }
+
+pub History is Bytes { is_saved = true }
 
 pub type Season {
   pub readonly history: History,

@@ -1,0 +1,69 @@
+import system { FakeDisk }
+import ./helpers { at }
+import ./season { Move }
+
+with Fs, Disk, FileInfo, FileControl = FakeDisk.new()
+
+fn sample() -> History {
+  History {
+    seed: 27,
+    role: :squid,
+    moves: [
+      :turn(:auto),
+      :turn(:order(:act(:rest))),
+      :turn(:order(:steps(-1, 2))),
+      :turn(:order(:swim_toward(at("c4")))),
+      :turn(:order(:dash_toward(at("r9")))),
+      :give_up,
+      :next_night,
+    ],
+  }
+}
+
+test "a history reads back as it was" (history: History) {
+  expect decode(encode(history)) == history
+}
+
+test "a save that's cut short, added to or changed in any bit is refused" {
+  good = encode(sample())
+  expect decode(good + [0]) is none and decode(good + good) is none
+  for index in 0..good.size {
+    expect decode(good[..index]) is none
+    for bit in 0..8 {
+      var bad = copy good
+      bad[index] ^= u8(1 << bit)
+      expect decode(bad) is none
+    }
+  }
+}
+
+test "no season is too long to be read" {
+  longest = each<Move>(
+    :turn(:order(:dash_toward(at("r9")))),
+    :turn(:order(:steps(-3, -3))),
+    :turn(:order(:act(:graze))),
+  )
+  moves = List.filled(5 * 41, longest)
+  expect encode(History { seed: Int.min_value(), role: :jellyfish, moves }).size < 4096
+}
+
+test "a missing file holds nothing until a history is kept in it" {
+  var file = open("s")
+  expect file.held is none and not Fs.files.has("s")
+  file.keep(sample())
+  expect open("s").held == sample()
+}
+
+test "a file that isn't a season is refused" {
+  Fs.files["s"] = each<List<u8>>([], copy "hello".bytes, [0, 0, 0, 0], List.filled(70_000, 0))
+  expect open("s") fails NotASeason {}
+}
+
+test "a full disk leaves the earlier save, and matters only if there's something new" {
+  var file = open("s")
+  file.keep(sample())
+  Fs.free_bytes = 0
+  file.keep(sample())
+  expect file.keep(History { ..sample(), seed: 1 }) fails io.Error { reason: :full, .. }
+  expect file.held == sample() and open("s").held == sample()
+}
