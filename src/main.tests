@@ -1,5 +1,8 @@
 // These tests run the real main on a simulated machine.
-import server/scenarios { run_command }
+import server/scenarios {
+  CommandResult, becomes_true, check_all_or_nothing, read_file_bytes, run_command, set_disk_fault,
+  start_command, write_file,
+}
 
 fn with_game(scene: fn()) { scenarios.run(main, autostart: false, scene) }
 
@@ -40,4 +43,149 @@ test "the program prints what the session says, and nothing more" with scenarios
 
 test "a wrong command line is refused" with scenarios {
   with_game(() => { expect run_command(each("whale", "--seed x")).exit_code == 2 })
+}
+
+test "without a season, nothing is written" with scenarios {
+  with_game(() => {
+    before = scenarios.main_host().edit_disk(disk => disk.files.keys())
+    expect run_command("squid --seed 7", input: "u\nreveal\nagain\nquit\n").exit_code == 0
+    expect scenarios.main_host().edit_disk(disk => disk.files.keys()) == before
+  })
+}
+
+test "a season prints what the session says, and not the seed" with scenarios {
+  with_game(() => {
+    lines = ["score", "rival", "auto", "reveal", "rival", "again", "wait", "quit"]
+    var session = Session.for_season(27)
+    var expected: List<Text> = [guide.welcome, session.begin(:jellyfish)]
+    for line in lines { expected.append([session.prompt(), session.respond(line)]) }
+
+    result = run_command("jellyfish --seed 27 --season s", input: lines.join("\n"))
+    expect result == CommandResult { stdout: "{expected.join("\n")}\n" }
+    expect not result.stdout.contains("seed") and not result.stdout.contains("sea 27")
+  })
+}
+
+test "a season begins once the role is known, and remembers it and the seed" with scenarios {
+  with_game(() => {
+    expect run_command("--season s", input: "whale\nquit\n").stdout.contains(guide.role_prompt)
+    expect read_file_bytes("s") is none
+    first = run_command("--season s", input: "h\n")
+    expect first.stdout.contains("Night 1 of 5.\n\nYou are the hunter.")
+    expect run_command("--season s").stdout == first.stdout.replace("{guide.role_prompt}\n", "")
+  })
+}
+
+test "a season that's killed resumes at its latest screen" with scenarios {
+  with_game(() => {
+    game = start_command("jellyfish --seed 16 --season s")
+    game.type_text("g\ng\nu\n")
+    expect becomes_true(1s, () => game.stdout().count(guide.prompt(:jellyfish)) == 4)
+    game.signal(:kill)
+    latest = game.stdout().split_text("{guide.prompt(:jellyfish)}\n").list()[3]
+    expect latest.ends_with(
+      "Turn 4 of 40  |  you are at h5  |  energy 10/28  |  bites 0/5\nThe water is still.\n"
+    )
+
+    resumed = run_command("--season s", input: "\n").stdout
+    expect resumed.starts_with("{guide.welcome}\n\nNight 1 of 5.\n{latest}Your move?")
+    expect resumed.contains("you are at h4") and resumed.contains("A ripple passes through you.")
+  })
+}
+
+// The answers to these lines, after what's shown at the start.
+fn answers(command: Str, lines: [Str], prompt: Str) -> List<Text> {
+  result = run_command(command, input: lines.map(line => "{line}\n").join(""))
+  expect result.exit_code == 0 and result.stderr == ""
+  result.stdout.split_text("\n{prompt}\n").map(part => "{part}")
+}
+
+test "quitting neither dodges a false alarm nor reopens a night" with scenarios {
+  with_game(() => {
+    command = "jellyfish --seed 27 --season s"
+    score = "Night 1: you 0 (given up), rival 2 (hunter eaten)\nTotal: you 0, rival 2"
+    _ = run_command(command, input: "f\nw\nquit\n")
+    ended = run_command(command, input: "w\nw\nw\nreveal\nquit\n").stdout
+    expect ended.contains("The squid came for nothing.\nThe squid's trust went from 4 to 2")
+    expect ended.contains("You give up the night.\n\n{score}\n")
+
+    told =
+      answers(command, ["log", "rival", "hunter", "w", "", "again"], guide.season_prompt(false))
+    expect told[0].contains("Night 1 of 5.")
+      and told[0].ends_with("You give up the night.\n\n{score}")
+    expect told[1].lines().size == 1 + 5 and told[2].lines().size == 1 + 17
+    expect told[3] == "You're the jellyfish for the whole season."
+    expect told[4].starts_with("The night is over.") and told[5].contains("At dusk:")
+    expect told[6].starts_with("\nNight 2 of 5.") and told[6].contains("is 2 out of 5.")
+    expect told[6].contains("you are at c6  |  energy 6/28  |  bites 0/5")
+  })
+}
+
+test "a finished season can be looked at, with no need to save" with scenarios {
+  with_game(() => {
+    _ = run_command("squid --seed 27 --season s", input: "reveal\nagain\n".repeat(5))
+    set_disk_fault(:full, optional: true)
+    told = answers("--season s", ["again", "score", "rival"], guide.season_prompt(true))
+    expect told[0].contains("Night 5 of 5.") and told[0].ends_with("use --seed 27.")
+    expect told[1] == "The season is over. There are no more nights."
+    expect told[2].ends_with("Total: you 0, rival 9\nThe rival wins the season.")
+    expect told[3].lines().size == 1 + 40
+  })
+}
+
+fn expect_refusal(command: Str, message: Str) {
+  before = read_file_bytes("s")
+  expect run_command(command, input: "w\n")
+    == CommandResult { exit_code: 2, stderr: "jellyfish: {message}\n" }
+  expect read_file_bytes("s") == before
+}
+
+test "another role or seed is refused, and so is a file that isn't a whole season" with scenarios {
+  with_game(() => {
+    _ = run_command("jellyfish --seed 16 --season s", input: "g\ng\nu\n")
+    expect_refusal("hunter --season s", "that season is played as the jellyfish")
+    expect_refusal("--seed 17 --season s", "that season has a different seed")
+
+    good = read_file_bytes("s") else panic("it was saved")
+    for contents in ["".bytes, "hello".bytes, good[..good.size / 2]] {
+      write_file("s", contents)
+      expect_refusal("--season s", "that file isn't a saved season, or is damaged")
+      expect_refusal(
+        "jellyfish --seed 16 --season s",
+        "that file isn't a saved season, or is damaged",
+      )
+    }
+  })
+}
+
+test "a season that can't be saved shows no map" with scenarios {
+  with_game(() => {
+    result = run_command("jellyfish --season nowhere/s", input: "w\n")
+    expect result.exit_code == 2 and result.stdout == "{guide.welcome}\n"
+    expect result.stderr.starts_with("jellyfish: can't save the season: ")
+  })
+}
+
+test "a turn, a giving up or a new night that can't be saved isn't shown" with scenarios {
+  with_game(() => {
+    (earlier, line) = each(("w\n", "w\n"), ("w\n", "reveal\n"), ("reveal\n", "again\n"))
+    _ = run_command("jellyfish --seed 27 --season s", input: earlier)
+    before = run_command("--season s")
+    set_disk_fault(each<scenarios.DiskFault>(:full, :error_after(1)))  // Opening it takes one sync.
+    result = run_command("--season s", input: line)
+    expect result.exit_code == 2 and result.stdout == before.stdout
+    expect result.stderr.starts_with("jellyfish: can't save the season: ")
+
+    set_disk_fault(:ok)
+    expect run_command("--season s") == before
+  })
+}
+
+test "a kill, a power cut or a failing disk leaves the season before a move or after it"
+    with scenarios {
+  set_time_limit(120s)
+  with_game(() => {
+    _ = run_command("jellyfish --seed 27 --season s", input: "f\nreveal\n")
+    check_all_or_nothing("--season s", input: "again\n", reads: ["--season s"])
+  })
 }

@@ -34,7 +34,12 @@ pub fn open(path: Path) -> SeasonFile {
     fail e
   }
 
-  SeasonFile { path, held: decode(contents) else fail NotASeason {} }
+  history = decode(contents) else fail NotASeason {}
+
+  // The last save may have been stopped just after its rename. Its move is about to be shown, so a
+  // power cut mustn't be able to take it back.
+  io.sync_parent(path)
+  SeasonFile { path, held: history }
 }
 
 // Saves the history, unless the file holds it already. A save that fails leaves a whole file.
