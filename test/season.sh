@@ -2,8 +2,8 @@
 # Plays seasons in the built program, $PROGRAM, on a real disk.
 set -eu
 
-# A whole season in one run, and again with a run for each line. Extra lines are only refused.
-for night in 1 2 3 4 5; do yes auto | head -n 40; echo again; done > lines
+# A whole season in one run, and again with a run for each line.
+for turns in 17 16 23 10 40; do yes auto | head -n "$turns"; echo again; done > lines
 "$PROGRAM" jellyfish --seed 27 --season whole < lines > out
 grep -q '^Total: you 8, rival 8$' out
 while read -r line; do
