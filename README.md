@@ -26,6 +26,35 @@ the others are likely to be, and when the night is over you can step through all
 Afterward, Enter or a turn's number shows everyone's maps over the true positions, `log` lists every
 move, and `again` or a role's name starts the next night.
 
+## Seasons
+
+    tmp/main jellyfish --season mine   # starts a season, and keeps it in the file `mine`
+    tmp/main --season mine             # resumes it
+
+A season is five scored nights in one role, against a rival who plays that role in the same five
+seas, just as you would by typing `auto` every turn. The squid's trust carries over, and so do
+wounds: the jellyfish starts with half the bites that it ended the last night with, rounded down, or
+none if it was eaten. That includes a night that you give up. The rival's trust and wounds come from
+its own nights. The seed is given only when the fifth night is over.
+
+| Ending | Jellyfish | Hunter | Squid |
+|-|-|-|-|
+| hunter eaten | 2 | 0 | 3 |
+| jellyfish eaten | 0 | 3 | 1 |
+| jellyfish full | 3 | 1 | 1 |
+| dawn | 1 | 1 | 1 |
+| given up | 0 | 0 | 0 |
+
+`score` shows how it stands, and costs no turn. Once a night is over, `rival` lists the rival's moves
+in that sea, and `again` starts the next night.
+
+Each new night, turn and giving up is saved before you see its result, so you can quit or be killed
+at any time, and can't take anything back. A finished season can still be looked at. The program
+says why and exits with code 2 if it can't save, if the file is empty, damaged or not a season, or if
+you give a role or a seed that isn't the season's. Without `--season`, nothing is written.
+
+Reading the file, copying it or opening it twice at once is cheating that the game doesn't stop.
+
 ## What's proved
 **The senses**
 - A creature senses no trace of one that's out of touch, out of the light and out of range, or of

@@ -2,6 +2,7 @@
 import ./creatures { Role, dash_cost, fatal_bites, flash_cost }
 import ./percept { light_radius, violent_wake_bonus }
 import ./picture
+import ./score { nights_per_season }
 import ./sea
 import ./trust { Verdict }
 
@@ -88,6 +89,17 @@ pub const help = """
     hunter at an alarm, and loses {-Verdict.false_alarm.change} when it reaches a flash that had none.
     An alarm that it doesn't get to within {trust.turns_to_check} turns changes nothing.
     Its trust lasts from night to night. If you're the squid, it's only advice.
+
+  Seasons
+    With --season FILE, you play {nights_per_season} nights in one role, against a rival who plays
+    the same seas by instinct. Every move is saved, and --season FILE resumes.
+    Trust carries over, and so do wounds: half the jellyfish's bites, rounded
+    down, or none if it was eaten. The rival has trust and wounds of its own.
+    A win is worth 3 points, but the jellyfish gets 2 when the hunter is eaten.
+    Being eaten or giving up is worth 0, and anything else 1.
+    score      see the nights that you've finished, and the totals
+    rival      once a night is over, see the rival's log of that sea
+    again      once a night is over, start the next, if there's one left
 
   {picture.legend}
   """
