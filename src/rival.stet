@@ -4,6 +4,7 @@ import random
 import ./creatures { Role }
 import ./night { Night }
 import ./trust
+import ./world { Ending }
 
 fn play_out(edit played: Night, role: Role) {
   while played.ending() is none { played.play(role, played.choose(role)) }
@@ -21,4 +22,8 @@ pub fn night_in(seed: Int, role: Role, number: Int) -> Night {
   }
 
   played
+}
+
+pub fn ending_in(seed: Int, role: Role, number: Int) -> Ending? {
+  night_in(seed, role, number).ending()
 }

@@ -18,6 +18,26 @@ table points(role: Role, ending: Ending?) -> Int {
   _          | _                => 1
 }
 
+// The points in the season's own words, going by who wins a night.
+claim every role: Role {
+  every ending: Ending {
+    is_eaten = (role, ending) is (:jellyfish, :jellyfish_eaten) | (:hunter, :hunter_eaten)
+    points(role, ending)
+      == if role == :jellyfish and ending == :hunter_eaten {
+        2
+      } else if ending.winners.has(role) {
+        3
+      } else if is_eaten {
+        0
+      } else {
+        1
+      }
+  }
+}
+
+// Giving up never pays.
+claim every role: Role { points(role, none) == 0 }
+
 table label(ending: Ending?) -> Str {
   none             => "given up"
   :hunter_eaten    => "hunter eaten"

@@ -20,6 +20,12 @@ pub type Season {
   pub readonly history: History,
   pub readonly results: List<Result> = [],  // One for each night that the player has finished.
 }
+  claim @results.size <= 5
+
+  // The rival's results come from the seed and the role alone.
+  claim every index, night in @results {
+    night.rivals == rival.ending_in(@history.seed, @history.role, index + 1)
+  }
 
 pub fn Season.new(seed: Int, role: Role) -> Season { Season { history: History { seed, role } } }
 
@@ -38,7 +44,12 @@ pub fn Season.score(self) -> Text { score.report(@history.role, @results) }
 // Scores the night that has just ended or been given up, and returns the lines that follow it. The
 // rival only plays that sea now, so not even a pause can give its night away.
 pub fn Season.finish_night(edit self, yours: Ending?) -> Text {
-  rivals = rival.night_in(@history.seed, @history.role, @results.size + 1).ending()
+  proved require not @is_over()
+
+  claim @history == old @history
+  claim @results.last() is some(last) and last.yours == yours and @results == old @results + [last]
+
+  rivals = rival.ending_in(@history.seed, @history.role, @results.size + 1)
   @results.push(Result { yours, rivals })
   if not @is_over() { return @score() }
 

@@ -29,6 +29,28 @@ pub type Session {
 }
   // A night that has ended is always revealed.
   claim if @game is some(game) and game.stage is :in_the_dark(_) { game.night.ending() is none }
+  claim if @game is some(game) { game.is_scored_rightly() }
+
+// A season keeps its role. A night in the dark is one of its five, and a night that's over is the
+// last that was scored, by how it ended.
+spec fn Game.is_scored_rightly(self) -> Bool {
+  current = @season else return true
+  current.history.role == @player and match @stage {
+    :in_the_dark(_) => current.results.size < 5
+    :revealed(_) => current.results.last() is some(last) and last.yours == @night.ending()
+  }
+}
+
+// If the dark has just lifted, a season has one more result, and otherwise it has the same ones.
+spec fn Game.has_kept_score(self, before: Game) -> Bool {
+  earlier = before.season else return @season is none
+  current = @season else return false
+  if before.stage is :in_the_dark(_) and @stage is :revealed(_) {
+    current.results.last() is some(last) and current.results == earlier.results + [last]
+  } else {
+    current.results == earlier.results
+  }
+}
 
 pub fn Session.new(seed: Int) -> Session { Session { rng: random.new(seed) } }
 
@@ -58,6 +80,8 @@ fn Game.heading(self) -> Text {
 }
 
 fn Game.lift_the_dark(edit self, outcome: Str) -> Text {
+  proved require @stage is :in_the_dark(_) and @is_scored_rightly()
+
   claim @stage is :revealed(_) and identical(@night, old @night)
 
   last_turn = @night.past.size
@@ -72,6 +96,8 @@ fn Game.note(edit self, move: Move) {
 }
 
 fn Game.give_up(edit self) -> Text {
+  proved require @stage is :in_the_dark(_) and @is_scored_rightly()
+
   @note(:give_up)
   @lift_the_dark("You give up the night.")
 }
@@ -97,9 +123,9 @@ spec fn Game.has_played(self, before: Game, choice: Choice) -> Bool {
 }
 
 fn Game.take_turn(edit self, choice: Choice) -> Text {
-  proved require @stage is :in_the_dark(_) and @night.ending() is none
+  proved require @stage is :in_the_dark(_) and @night.ending() is none and @is_scored_rightly()
 
-  claim @player == old @player
+  claim @player == old @player and @has_kept_score(old self) and @is_scored_rightly()
   claim if choice is :order(order) and ruling(order, (old self).mind()) is :refused(why) {
     result == why and identical(self, old self)
   } else {
@@ -130,12 +156,12 @@ fn Game.take_turn(edit self, choice: Choice) -> Text {
 }
 
 fn Game.respond_in_the_dark(edit self, words: [Str], last_choice: Choice?) -> Text {
-  proved require @stage is :in_the_dark(_) and @night.ending() is none
+  proved require @stage is :in_the_dark(_) and @night.ending() is none and @is_scored_rightly()
 
   // The dark lifts only when the night has ended, or the player gives it up.
   claim if @stage is :revealed(_) { @night.ending() is not none or words is ["reveal"] }
   claim if @stage is :in_the_dark(_) { @night.ending() is none }
-  claim identical(@night.now, old @night.now) or Night.play called
+  claim identical(@night.now, old @night.now) or (Game.take_turn called and Night.play called)
 
   match words {
     [] => @take_turn(last_choice else return "There's no order to repeat yet.")
@@ -172,10 +198,36 @@ spec fn Session.trust_level(self) -> Int {
   if @game is some(game) { game.night.now.trust().level } else { 4 }
 }
 
+// A season's next night has to wait for this one, keep the role, and be one of the five.
+pub spec fn Session.may_begin(self, player: Role) -> Bool {
+  game = @game else return true
+  current = game.season else return true
+  game.stage is :revealed(_) and player == game.player and current.results.size < 5
+}
+
+// The number of a season's nights that have been scored, or none outside a season.
+spec fn Session.nights_scored(self) -> Int? {
+  game = @game else return if @season_seed is none { none } else { 0 }
+  game.season?.results.size
+}
+
 // Begins a night, and returns its opening lines. The squid keeps its trust from the night before,
 // and in a season the jellyfish keeps its wounds.
 pub fn Session.begin(edit self, player: Role) -> Text uses nothing {
+  proved require @may_begin(player)
+
   claim @trust_level() == (old self).trust_level()
+
+  // In a season, half the bites of a jellyfish that wasn't eaten carry over. Otherwise none do.
+  claim @game is some(game)
+    and game.night.now.truth.bites
+      == if old @game is some(last)
+          and last.season is not none
+          and last.night.ending() != :jellyfish_eaten {
+            last.night.now.truth.bites / 2
+          } else {
+            0
+          }
 
   trust_level = if @game is some(last) { last.night.now.trust().level } else { trust.first_level }
   wounds = if @game is some(last) and last.season is not none { last.night.wounds() } else { 0 }
@@ -203,8 +255,11 @@ pub fn Session.prompt(self) -> Text uses nothing {
 }
 
 pub fn Session.respond(edit self, line: Str) -> Text uses nothing {
-  // Only a turn of play can change the squid's trust.
-  claim @trust_level() == (old self).trust_level() or Night.play called
+  // Only a turn of play can change the squid's trust, and one of the rival's doesn't count.
+  claim @trust_level() == (old self).trust_level() or (Game.take_turn called and Night.play called)
+
+  // Each night of a season is scored once, as the dark lifts.
+  claim if old @game is some(before) { @game is some(game) and game.has_kept_score(before) }
 
   // The dark lifts only when the night ends or is given up, and falls again only on a new night.
   claim if old @game is some(before) and @game is some(game) {
@@ -279,9 +334,11 @@ pub fn resume(history: History) -> (Session, Text)? uses nothing {
   (resumed, shown)
 }
 
-// Two games in the dark that the player can't tell apart. The seas and the other minds may differ.
+// Two games in the dark that the player can't tell apart. The seas and the other minds may differ,
+// and so may a season's seed, and with it all the rival's nights that haven't been scored.
 spec fn are_alike(a: Game, b: Game) -> Bool {
   a.player == b.player
+    and a.season?.results == b.season?.results
     and a.stage is :in_the_dark(_)
     and a.stage == b.stage
     and night.are_alike_for(a.player, a.night, b.night)
@@ -310,6 +367,20 @@ pub fn the_player_is_told_only_what_they_sense(
   reply_in_b = b.respond(line)
   prompt_in_a = a.prompt()
   prompt_in_b = b.prompt()
+  prove a.game is some(x) and b.game is some(y) and x.night.past.size == y.night.past.size
+  prove a.game is some(x)
+    and b.game is some(y)
+    and (x.night.past.size == turn
+      or x.night.now.actions.of(x.player) == y.night.now.actions.of(y.player))
+  prove a.game is some(x)
+    and b.game is some(y)
+    and if feel_the_same_in_the_dark(x, y) { are_alike(x, y) }
+  prove a.game is some(x)
+    and b.game is some(y)
+    and if feel_the_same_in_the_dark(x, y) { prompt_in_a == prompt_in_b }
+  prove a.game is some(x)
+    and b.game is some(y)
+    and if feel_the_same_in_the_dark(x, y) { reply_in_a == reply_in_b }
   proof_only(
     a.game is some(x)
       and b.game is some(y)
@@ -323,13 +394,14 @@ pub fn the_player_is_told_only_what_they_sense(
 }
 
 // Two nights that feel the same at dusk open with the same text, whatever came before, as long as
-// the squid's trust is the same. Everyone is told that.
+// the squid's trust and a season's night are the same. Everyone is told those.
 pub fn the_opening_tells_only_what_is_sensed(
   edit a: Session,
   edit b: Session,
   player: Role,
 ) -> ProofOnly<Bool> {
-  proved require a.trust_level() == b.trust_level()
+  proved require a.trust_level() == b.trust_level() and a.nights_scored() == b.nights_scored()
+  proved require a.may_begin(player) and b.may_begin(player)
 
   claim result
 
