@@ -47,6 +47,12 @@ fn start(options: Options, seed: Int, file: SeasonFile?) -> (Session, Text?) {
 
 // In a season, nothing that has happened is shown until it has been saved.
 fn show(text: Str, conversation: Session, edit file: SeasonFile?) {
+  claim before Console.print(_) {
+    if old file is not none and conversation.history() is some(history) {
+      SeasonFile.keep(_, history) returned _
+    }
+  }
+
   if edit file is some(kept) and conversation.history() is some(history) {
     kept.keep(history) catch e { fail Problem.unsaved(e) }
   }

@@ -89,6 +89,17 @@ pub fn at_dusk(edit rng: random.Rng, trust_level: trust.Level, wounds: Wounds = 
   at_dusk_in(truth, edit rng, trust_level)
 }
 
+// Lets claims name what `at_dusk` returns, and the generator that it leaves.
+pub fn drawn_from(
+  rng: random.Rng,
+  trust_level: trust.Level,
+  wounds: Wounds,
+) -> (Night, random.Rng) {
+  var after = rng
+  drawn = at_dusk(edit after, trust_level, wounds)
+  (drawn, after)
+}
+
 pub fn Night.ending(self) -> Ending? { @now.truth.ending() }
 
 // The bites that the jellyfish takes into a season's next night.

@@ -44,6 +44,13 @@ pub fn open(path: Path) -> SeasonFile {
 
 // Saves the history, unless the file holds it already. A save that fails leaves a whole file.
 pub fn SeasonFile.keep(edit self, history: History) {
+  claim if succeeds { @held == history } else { @held == old @held }
+  claim if succeeds and old @held != history {
+    any io.save(path, contents, durable) returned _ {
+      path == @path and contents == encode(history) and durable
+    }
+  }
+
   if @held == history { return }
   io.save(@path, encode(history))
   @held = history

@@ -7,6 +7,7 @@ import ./night { Night }
 import ./orders { Choice, Order }
 import ./picture
 import ./review
+import ./rival
 import ./score { nights_per_season }
 import ./season { History, Move, Season }
 import ./trust
@@ -52,6 +53,14 @@ spec fn Game.has_kept_score(self, before: Game) -> Bool {
   }
 }
 
+// A season's history has gained just this move.
+spec fn Game.has_noted(self, before: Game, move: Move) -> Bool {
+  earlier = before.season else return @season is none
+  current = @season else return false
+  current.history.seed == earlier.history.seed
+    and current.history.moves == earlier.history.moves + [move]
+}
+
 pub fn Session.new(seed: Int) -> Session { Session { rng: random.new(seed) } }
 
 pub fn Session.for_season(seed: Int) -> Session {
@@ -79,6 +88,12 @@ fn Game.heading(self) -> Text {
   "\nNight {number} of {nights_per_season}.\n"
 }
 
+fn Game.opening(self) -> Text {
+  dusk =
+    "Dusk falls. The squid's trust in alarms is {@night.now.trust().level} out of {trust.highest}."
+  "{@heading()}\n{guide.briefing(@player)}\n\n{dusk}\n{picture.legend}\n\n{view.screen(@mind())}"
+}
+
 fn Game.lift_the_dark(edit self, outcome: Str) -> Text {
   proved require @stage is :in_the_dark(_) and @is_scored_rightly()
 
@@ -97,6 +112,9 @@ fn Game.note(edit self, move: Move) {
 
 fn Game.give_up(edit self) -> Text {
   proved require @stage is :in_the_dark(_) and @is_scored_rightly()
+
+  claim @has_noted(old self, :give_up) and @has_kept_score(old self) and @is_scored_rightly()
+  claim @player == old @player and @stage is :revealed(_) and identical(@night, old @night)
 
   @note(:give_up)
   @lift_the_dark("You give up the night.")
@@ -130,6 +148,7 @@ fn Game.take_turn(edit self, choice: Choice) -> Text {
     result == why and identical(self, old self)
   } else {
     @has_played(old self, choice)
+      and @has_noted(old self, :turn(choice))
       and if @stage is :in_the_dark(last_choice) {
         result == view.turn((old self).mind(), @mind()) and last_choice == choice
       }
@@ -218,6 +237,21 @@ pub fn Session.begin(edit self, player: Role) -> Text uses nothing {
 
   claim @trust_level() == (old self).trust_level()
 
+  claim @game is some(game)
+    and game.player == player
+    and game.stage == :in_the_dark(none)
+    and result == game.opening()
+  claim if old @game is some(last) {
+    @game is some(game) and game.has_noted(last, :next_night) and game.has_kept_score(last)
+  }
+
+  // The sea and the dice are the generator's next, in a season or not.
+  claim @game is some(game)
+    and identical(
+      (game.night, @rng),
+      night.drawn_from(old @rng, game.night.now.trust().level, game.night.now.truth.bites),
+    )
+
   // In a season, half the bites of a jellyfish that wasn't eaten carry over. Otherwise none do.
   claim @game is some(game)
     and game.night.now.truth.bites
@@ -239,8 +273,7 @@ pub fn Session.begin(edit self, player: Role) -> Text uses nothing {
 
   var game = Game { player, night: night.at_dusk(edit @rng, trust_level, wounds), season: current }
   if @game is not none { game.note(:next_night) }
-  dusk = "Dusk falls. The squid's trust in alarms is {trust_level} out of {trust.highest}."
-  opening = "{game.heading()}\n{guide.briefing(player)}\n\n{dusk}\n{picture.legend}\n\n{view.screen(game.mind())}"
+  opening = game.opening()
   @game = game
   opening
 }
@@ -258,8 +291,26 @@ pub fn Session.respond(edit self, line: Str) -> Text uses nothing {
   // Only a turn of play can change the squid's trust, and one of the rival's doesn't count.
   claim @trust_level() == (old self).trust_level() or (Game.take_turn called and Night.play called)
 
+  // The rival never touches the player's night, or the generator that the next is drawn from.
+  claim Session.begin called
+    or (identical(@rng, old @rng)
+      and if old @game is some(before) {
+        Game.take_turn called or (@game is some(game) and identical(game.night, before.night))
+      })
+
   // Each night of a season is scored once, as the dark lifts.
   claim if old @game is some(before) { @game is some(game) and game.has_kept_score(before) }
+
+  // The only night of the rival's that's ever played or shown is in a sea that the player has just
+  // finished.
+  claim every rival.night_in(seed, role, number) returned _ {
+    @game is some(game)
+      and game.stage is :revealed(_)
+      and game.season is some(current)
+      and seed == current.history.seed
+      and role == game.player
+      and number == current.results.size
+  }
 
   // The dark lifts only when the night ends or is given up, and falls again only on a new night.
   claim if old @game is some(before) and @game is some(game) {
@@ -417,5 +468,59 @@ pub fn the_opening_tells_only_what_is_sensed(
           and prompt_in_a == prompt_in_b
           and identical(x.mind(), y.mind())
       }
+  )
+}
+
+// Two sessions in the same season, which differ at most in the turn that a replay has reached.
+spec fn are_in_step(a: Session, b: Session) -> Bool {
+  a.game is some(x)
+    and b.game is some(y)
+    and identical(a.rng, b.rng)
+    and x.season is not none
+    and x.season == y.season
+    and x.player == y.player
+    and identical(x.night, y.night)
+    and (x.stage == y.stage or (x.stage is :revealed(_) and y.stage is :revealed(_)))
+}
+
+// Resuming loses nothing. A line either leaves a season as it was, or adds one move to its history.
+// Making that move again in a season that has kept up shows the same text, and it has still kept
+// up.
+pub fn a_history_has_all_that_happened(
+  edit live: Session,
+  edit resumed: Session,
+  line: Str,
+) -> ProofOnly<Bool> {
+  proved require are_in_step(live, resumed)
+
+  claim result
+
+  before = live.history() else return proof_only(false)
+  answer = live.respond(line)
+  after = live.history() else return proof_only(false)
+  prove if after == before { are_in_step(live, resumed) }
+  if after == before { return proof_only(are_in_step(live, resumed)) }
+
+  prove after.moves.size == before.moves.size + 1
+  move = after.moves.last() else return proof_only(false)
+  prove after.moves == before.moves + [move]
+  shown = resumed.redo(move)
+  prove if move is :give_up { shown == answer and are_in_step(live, resumed) }
+  prove if move is :turn(_) { shown == answer and are_in_step(live, resumed) }
+  prove if move is :next_night { live.trust_level() == resumed.trust_level() }
+  prove if move is :next_night {
+    live.game?.night.now.truth.bites == resumed.game?.night.now.truth.bites
+  }
+
+  prove if move is :next_night { identical(live.rng, resumed.rng) }
+  prove if move is :next_night {
+    live.game is some(x) and resumed.game is some(y) and identical(x.night, y.night)
+  }
+
+  prove if move is :next_night { live.game?.season == resumed.game?.season }
+  prove if move is :next_night { are_in_step(live, resumed) }
+  prove if move is :next_night { shown == answer }
+  proof_only(
+    after.moves == before.moves + [move] and shown == answer and are_in_step(live, resumed)
   )
 }
