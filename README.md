@@ -68,7 +68,8 @@ Reading the file, copying it or opening it twice at once is cheating that the ga
 - Take two seas that have felt the same to a creature, with the same dice and the same trust at
   dusk. The computer makes the same choices for it in both.
 - If that creature is yours, the game opens with the same text, plays or refuses the same orders,
-  and answers every line with the same text, until the dark lifts.
+  and answers every line with the same text, until the dark lifts. In a season, that's given the
+  same score so far, whatever the seed and the rival's nights to come.
 - Once a night's sea is drawn, put in its place any other that a night could start with, wherever
   the creatures and the plankton are. Every creature gets the same dice.
 - The dark lifts only when the night ends or you give it up, and you can't go back into that night.
@@ -95,6 +96,21 @@ Reading the file, copying it or opening it twice at once is cheating that the ga
 - The minds that the choices were made from are kept unchanged for the replay.
 - Playing a turn never panics, in the rules, the maps or the computer's choices.
 
+**Seasons**
+- A night is scored once, as the dark lifts, by how it ended or as given up. No result changes
+  afterward, the role stays the same, and there are at most five nights.
+- Each ending is worth what the table above says.
+- The jellyfish starts with the wounds described above, and outside a season with none. Each sea and
+  its dice are the generator's next, in a season or not.
+- The rival's results depend only on the seed and the role. The only night of the rival's that a line
+  asks for is in the latest sea that you've finished, and none while you're still in the dark.
+  Scoring a night, or looking at the rival's, changes neither your night nor the generator.
+- A line either leaves a season as it was, apart from the replay's place, or adds one move to the
+  end of its history. Making that move again, as resuming does, shows the same text and leaves the
+  same night, dice, score and order to repeat.
+- The function that prints a line's answer does so only after a save of that history has succeeded,
+  or if the file held it already.
+
 ## Where the proofs stop
 - They end at the text that the session returns. That the program prints just that text is tested.
 - They say that the screen can't depend on what's hidden, and whether a cell gets a shade, but not
@@ -103,8 +119,10 @@ Reading the file, copying it or opening it twice at once is cheating that the ga
 - Reading orders, building text and setting up a night aren't proved to be free of panics, and the
   proofs say nothing of a call that has one.
 - The dice are drawn after the sea, from the same generator. That drawing the sea only moves the
-  generator on is tested, and its numbers are trusted to be unrelated. The seed gives both, and it's
-  printed, so you can always dive into a sea that you've already seen.
+  generator on is tested, and its numbers are trusted to be unrelated. The seed gives both, so you
+  can dive into a sea that you've already seen, or scout a season whose seed you chose yourself.
+- Resuming is proved a move at a time. That a whole resumed season answers as an unbroken one does is
+  tested, by stopping at random lines.
 - The proofs count cells with the game's own measure of distance, which is tested.
 
 ## What's only tested
@@ -117,3 +135,7 @@ Reading the file, copying it or opening it twice at once is cheating that the ga
   bearings a wake is given.
 - That the computer's squid stays away once its trust is gone, that each role wins its share of
   nights, and that honest alarms save the jellyfish more often than silence or crying wolf.
+- That the rival plays as `auto` does, that the score's text and totals are right, and that a season
+  keeps its seed back until the end.
+- That a season's file reads back, and is refused if it's cut short or has a bit changed. That a kill,
+  a power cut or a failing disk during a save leaves the season as it was before the move or after it.
