@@ -237,11 +237,18 @@ test "whatever is typed, the game goes on and fits in 80 columns" (
   expect_80_columns(Session.new(seed), role, lines.map(line => "{line.text()}"))
 }
 
-test "so does a season, to its end and beyond" (seed: Int, role: Role, lines: List<Line>) {
+type FewLines = List<Line> where it.size <= 64
+
+test "so does a season" (seed: Int, role: Role, lines: FewLines) {
   set_time_limit(120s)
-  typed = lines.map(line => "{line.text()}")
-  the_rest = "reveal again ".repeat(5).words().map(word => "{word}")
-  expect_80_columns(Session.for_season(seed), role, typed + the_rest + typed.first_items(5))
+  expect_80_columns(Session.for_season(seed), role, lines.map(line => "{line.text()}"))
+}
+
+test "so does a season's end, and all that's typed after it, with the longest seed" {
+  set_time_limit(120s)
+  nights = "reveal again ".repeat(5).words().map(word => "{word}")
+  afterward = Typed.all.map(typed => "{typed.line}")
+  expect_80_columns(Session.for_season(Int.min_value()), each(Role.all), nights + afterward)
 }
 
 test "all that's printed in the dark is the same in two seas that feel the same" {
