@@ -42,10 +42,11 @@ spec fn Game.is_scored_rightly(self) -> Bool {
   }
 }
 
-// If the dark has just lifted, a season has one more result, and otherwise it has the same ones.
+// A season has the same role and results, and one more result if the dark has just lifted.
 spec fn Game.has_kept_score(self, before: Game) -> Bool {
   earlier = before.season else return @season is none
   current = @season else return false
+  if current.history.role != earlier.history.role { return false }
   if before.stage is :in_the_dark(_) and @stage is :revealed(_) {
     current.results.last() is some(last) and current.results == earlier.results + [last]
   } else {
@@ -418,6 +419,8 @@ pub fn the_player_is_told_only_what_they_sense(
   reply_in_b = b.respond(line)
   prompt_in_a = a.prompt()
   prompt_in_b = b.prompt()
+  prove a.game is some(x) and turn <= x.night.past.size <= turn + 1
+  prove b.game is some(y) and turn <= y.night.past.size <= turn + 1
   prove a.game is some(x) and b.game is some(y) and x.night.past.size == y.night.past.size
   prove a.game is some(x)
     and b.game is some(y)
