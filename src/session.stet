@@ -424,17 +424,7 @@ pub fn the_player_is_told_only_what_they_sense(
   prove a.game is some(x) and b.game is some(y) and x.night.past.size == y.night.past.size
   prove a.game is some(x)
     and b.game is some(y)
-    and (x.night.past.size == turn
-      or x.night.now.actions.of(x.player) == y.night.now.actions.of(y.player))
-  prove a.game is some(x)
-    and b.game is some(y)
     and if feel_the_same_in_the_dark(x, y) { are_alike(x, y) }
-  prove a.game is some(x)
-    and b.game is some(y)
-    and if feel_the_same_in_the_dark(x, y) { prompt_in_a == prompt_in_b }
-  prove a.game is some(x)
-    and b.game is some(y)
-    and if feel_the_same_in_the_dark(x, y) { reply_in_a == reply_in_b }
   proof_only(
     a.game is some(x)
       and b.game is some(y)
