@@ -1,7 +1,10 @@
 # Notes
 
 ## Open questions about the spec
-None.
+- Should the jellyfish and the hunter see the squid's trust change during a night? Their status line
+  keeps the figure from dusk, so once the squid has judged an alarm, it can be out of date. A live
+  figure would break rule 1: a change would tell them that the squid, unseen, has come to a flash,
+  and whether it found the hunter there. To show one, rule 1 would need an exception.
 
 ## Rules that must always hold
 1. Nobody cheats: each creature, mine included, acts only on what it has sensed or seen in a flash.
@@ -36,7 +39,9 @@ The game's `help` gives the numbers for moving, sensing, trust, wounds and point
 - If endings coincide, the squid's catch comes first, then the fatal bite, a full jellyfish and dawn.
 - Trust runs from 0 to 5, and starts at 4. It's kept until the program ends, whoever plays the squid,
   or in a season, until the season does.
-- Everyone is told the squid's trust at dusk. During the night only the squid knows it.
+- Everyone is told the squid's trust at dusk. During the night only the squid knows how it changes.
+  Every status line ends with it: the squid's as it is now, and the other two's as it was at dusk,
+  even if they've seen the squid come to an alarm, or have resumed a season since.
 - An alarm's outcome is what the squid finds when it gets there. It sees a flash however far off it
   is, but that alone doesn't change its trust.
 - An honest alarm is one whose light showed the hunter. The squid can judge only by what it sensed,
