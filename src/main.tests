@@ -84,7 +84,8 @@ test "a season that's killed resumes at its latest screen" with scenarios {
     game.signal(:kill)
     latest = game.stdout().split_text("{guide.prompt(:jellyfish)}\n").list()[3]
     expect latest.ends_with(
-      "Turn 4 of 40  |  you are at h5  |  energy 10/28  |  bites 0/5\nThe water is still.\n"
+      "Turn 4 of 40  |  you are at h5  |  energy 10/28  |  bites 0/5  |  trust 4/5\n"
+        + "The water is still.\n"
     )
 
     resumed = run_command("--season s", input: "\n").stdout
@@ -117,7 +118,7 @@ test "quitting neither dodges a false alarm nor reopens a night" with scenarios 
     expect told[3] == "You're the jellyfish for the whole season."
     expect told[4].starts_with("The night is over.") and told[5].contains("At dusk:")
     expect told[6].starts_with("\nNight 2 of 5.") and told[6].contains("is 2 out of 5.")
-    expect told[6].contains("you are at c6  |  energy 6/28  |  bites 0/5")
+    expect told[6].contains("you are at c6  |  energy 6/28  |  bites 0/5  |  trust 2/5")
   })
 }
 

@@ -16,7 +16,8 @@ pub type Mind {
   pub readonly plankton: List<Int>,  // Mouthfuls as last seen, by `Cell.index`.
   pub readonly last_flash: Flash? = none,
   pub readonly last_felt_hunter: Turn? = none,
-  pub readonly trust: Trust?,  // Only the squid has any.
+  pub readonly trust: Trust?,               // Only the squid has any.
+  pub readonly trust_at_dusk: trust.Level,  // Everyone is told this.
 }
   claim @charts.size == 2 and @charts[0].subject != @charts[1].subject
   claim every held in @charts { held.subject != @latest.footing.role }
@@ -49,6 +50,7 @@ pub fn at_dusk(seen: Percept, trust_level: trust.Level) -> Mind {
     charts: seen.role().others().map(other => chart.at_dusk(other, seen.place())),
     plankton: List.filled(sea.cell_count, 0),
     trust: if seen.role() == :squid { Trust.new(trust_level) } else { none },
+    trust_at_dusk: trust_level,
   }
 
   mind.note_plankton(seen)
@@ -58,6 +60,10 @@ pub fn at_dusk(seen: Percept, trust_level: trust.Level) -> Mind {
 pub fn Mind.role(self) -> Role { @latest.role() }
 
 pub fn Mind.place(self) -> Cell { @latest.place() }
+
+// The squid's trust, as this creature last knew it. Only the squid follows it through the night,
+// since a change would tell the others where the squid is, and what it has found.
+pub fn Mind.known_trust(self) -> trust.Level { @trust?.level else @trust_at_dusk }
 
 pub fn Mind.chart(self, subject: Role) -> read Chart {
   @charts.first_where(each => each.subject == subject) else panic("nobody charts itself")

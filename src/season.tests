@@ -23,7 +23,9 @@ test "a season opens without its seed, with no score and nothing of the rival" {
   var played = Session.for_season(27)
   opening = played.begin(:jellyfish)
   expect opening.starts_with("\nNight 1 of 5.\n") and not opening.contains("27")
-  expect opening.ends_with("Turn 1 of 40  |  you are at r4  |  energy 6/28  |  bites 0/5")
+  expect opening.ends_with(
+    "Turn 1 of 40  |  you are at r4  |  energy 6/28  |  bites 0/5  |  trust 4/5"
+  )
   expect played.respond("score") == "Total: you 0, rival 0"
   expect played.respond("rival") == "The rival's night stays dark until yours is over."
   expect played.respond("map").contains("Turn 1 of 40")
@@ -36,22 +38,22 @@ test "a season by instinct is the rival's, in every role" {
     (Role.squid, [3, 3, 1, 1, 1], 9),
   )
   nights = [
-    ("r4", 0, 17, "hunter eaten"),
-    ("c6", 2, 16, "hunter eaten"),
-    ("r6", 2, 23, "jellyfish full"),
-    ("b4", 1, 10, "jellyfish eaten"),
-    ("c6", 0, 40, "dawn"),
+    ("r4", 0, 4, 17, "hunter eaten"),
+    ("c6", 2, 5, 16, "hunter eaten"),
+    ("r6", 2, 5, 23, "jellyfish full"),
+    ("b4", 1, 5, 10, "jellyfish eaten"),
+    ("c6", 0, 5, 40, "dawn"),
   ]
 
   var played = Session.for_season(27), lines = ""
-  for index, (start, wounds, length, label) in nights {
+  for index, (start, wounds, level, length, label) in nights {
     opening = played.respond(if index == 0 { role.name } else { "again" })
     expect opening.starts_with("\nNight {index + 1} of 5.\n")
     if role == :jellyfish { expect opening.contains("you are at {start}") }
     if role == :squid {
       expect not opening.contains("bites")
     } else {
-      expect opening.ends_with("bites {wounds}/5")
+      expect opening.ends_with("bites {wounds}/5  |  trust {level}/5")
     }
 
     expect played.respond("rival") == "The rival's night stays dark until yours is over."
@@ -73,9 +75,10 @@ test "a season by instinct is the rival's, in every role" {
 test "outside a season there are no wounds, no score and no rival" {
   var played = Session.new(27)
   var last: (Int, Text) = (0, "")
-  for line in ["jellyfish", "again", "again", "again"] {
+  for (line, level) in [("jellyfish", 4), ("again", 5), ("again", 5), ("again", 5)] {
     opening = played.respond(line)
-    expect opening.starts_with("\nYou are the jellyfish.") and opening.ends_with("bites 0/5")
+    expect opening.starts_with("\nYou are the jellyfish.")
+    expect opening.ends_with("bites 0/5  |  trust {level}/5")
     expect ["score", "rival"].all(word => played.respond(word) == "That isn't an order. Try help.")
     last = play_out(edit played)
     expect ["score", "rival"].all(word => played.respond(word).starts_with("The night is over."))
@@ -90,7 +93,8 @@ test "wounds and trust carry through nights that are given up, and the rival pla
   _ = play_out(edit played)
   for wounds in [2, 1, 0, 0] {
     opening = played.respond("again")
-    expect opening.ends_with("bites {wounds}/5") and opening.contains("is 5 out of 5.")
+    expect opening.ends_with("bites {wounds}/5  |  trust 5/5")
+    expect opening.contains("is 5 out of 5.")
     _ = played.respond("reveal")
   }
 
@@ -148,7 +152,8 @@ test "a resumed season shows the latest screen, and Enter repeats the last order
   (later, shown) = resumed(played)
   expect shown == "\nNight 1 of 5.\n{latest}"
   expect shown.ends_with(
-    "Turn 4 of 40  |  you are at h5  |  energy 10/28  |  bites 0/5\nThe water is still."
+    "Turn 4 of 40  |  you are at h5  |  energy 10/28  |  bites 0/5  |  trust 4/5\n"
+      + "The water is still."
   )
 
   played = later

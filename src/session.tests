@@ -142,6 +142,61 @@ test "a cell with no shade is one that's ruled out, in the dark and in the repla
   }
 }
 
+// The status line in the answer to the last of these lines.
+fn Session.status_after(edit self, lines: [Str]) -> Text {
+  var answer = ""
+  for line in lines { answer = @respond(line) }
+  answer.lines().first_where(line => line.contains("you are at")) else panic("no status line")
+}
+
+test "the squid's trust is on the status line at dusk, after map and after a turn" {
+  var session = Session.new(27)
+  status = "Turn 1 of 40  |  you are at r4  |  energy 6/28  |  bites 0/5  |  trust 4/5"
+  expect session.respond("jellyfish").ends_with("\n{status}")
+  expect session.status_after(["map"]) == status
+
+  session = playing("hunter", 27)
+  expect session.status_after(["dd"])
+    == "Turn 2 of 40  |  you are at f5  |  energy 4/6  |  bites 0/5  |  trust 4/5"
+}
+
+test "the squid sees its trust rise, and the next nights show that to the other two" {
+  var session = playing("squid", 27)
+  expect session.status_after(["auto"; 15])
+    == "Turn 16 of 40  |  you are at m5  |  energy 4/8  |  trust 5/5"
+  expect session.status_after(["auto", "auto", "jellyfish"])
+    == "Turn 1 of 40  |  you are at c6  |  energy 6/28  |  bites 0/5  |  trust 5/5"
+  expect session.status_after(["reveal", "hunter"])
+    == "Turn 1 of 40  |  you are at j1  |  energy 6/6  |  bites 0/5  |  trust 5/5"
+}
+
+test "a trust of nothing is shown too" {
+  var session = playing("squid", 9)
+  for _ in 0..40 { _ = session.respond("auto") }
+  expect session.night().ending() == :dawn
+  expect session.status_after(["jellyfish", "w"])
+    == "Turn 2 of 40  |  you are at c6  |  energy 6/28  |  bites 0/5  |  trust 0/5"
+}
+
+test "the other two are shown the trust from dusk all night, even on resuming" {
+  (role, lines, level) = each<(Str, List<Str>, Int)>(
+    ("jellyfish", ["f", "w", "w", "w", "w"], 2),
+    ("jellyfish", List.filled(15, "auto"), 5),
+    ("hunter", List.filled(15, "auto"), 5),
+  )
+
+  var session = Session.for_season(27)
+  _ = session.respond(role)
+  status = session.status_after(lines)
+  expect session.night().now.trust().level == level and status.ends_with("  |  trust 4/5")
+  expect session.status_after(["map"]) == status
+
+  history = session.history() else panic("it's a season")
+  (_, shown) = resume(history) else panic("it doesn't resume")
+  expect shown.lines().has(status)
+  expect session.status_after(["reveal", "again"]).ends_with("  |  trust {level}/5")
+}
+
 test "an empty line repeats the last order, until it can't be paid for" {
   var session = playing("jellyfish")
   expect session.respond("flash").contains("energy 3/28")

@@ -20,7 +20,7 @@ pub fn status(mind: Mind) -> Text {
   ]
 
   if seen.bites is some(bites) { parts.push("bites {bites}/{fatal_bites}") }
-  if mind.trust is some(held) { parts.push("trust {held.level}/{trust.highest}") }
+  parts.push("trust {mind.known_trust()}/{trust.highest}")
   parts.join("  |  ")
 }
 

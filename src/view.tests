@@ -78,12 +78,31 @@ test "the squid isn't told that a hunter has gone, when it's only keeping still"
     """
 }
 
-test "only the squid is shown its trust" {
+test "everyone's status line ends with the squid's trust" {
   start = staged("e5", "n1", "o9")
   expect status(mind_after(:squid, start, []))
     == "Turn 1 of 40  |  you are at o9  |  energy 8/8  |  trust 3/5"
   expect status(mind_after(:jellyfish, start, []))
-    == "Turn 1 of 40  |  you are at e5  |  energy 6/28  |  bites 0/5"
+    == "Turn 1 of 40  |  you are at e5  |  energy 6/28  |  bites 0/5  |  trust 3/5"
+  expect status(mind_after(:hunter, start, []))
+    == "Turn 1 of 40  |  you are at n1  |  energy 6/6  |  bites 0/5  |  trust 3/5"
+}
+
+test "the screen doesn't give away that the squid has come to an alarm unfelt" {
+  // The jellyfish flashes and swims off. In one sea the squid then creeps up to the spot.
+  start = staged("j4", "a1", "o9")
+  earlier = ["m8", "m6", "l4"].map(name => acts(squid: to(name)))
+    + [acts(:flash)]
+    + ["i4", "h4", "g4", "f4"].map(name => acts(to(name)))
+  judged = earlier + [acts(to("e4"), squid: to("k4"))]
+  ignored = earlier + [acts(to("e4"))]
+  expect status(mind_after(:squid, start, judged)).ends_with("trust 1/5")
+  expect status(mind_after(:squid, start, ignored)).ends_with("trust 3/5")
+
+  role = each(Role.jellyfish, Role.hunter)
+  (a, b) = (mind_after(role, start, judged), mind_after(role, start, ignored))
+  expect a.latest == b.latest
+  expect screen(a) == screen(b) and status(a).ends_with("trust 3/5")
 }
 
 test "the player is shown whoever is lit or touched where it really is, and nobody else" {
