@@ -90,7 +90,10 @@ test "a season that's killed resumes at its latest screen" with scenarios {
 
     resumed = run_command("--season s", input: "\n").stdout
     expect resumed.starts_with("{guide.welcome}\n\nNight 1 of 5.\n{latest}Your move?")
-    expect resumed.contains("you are at h4") and resumed.contains("A ripple passes through you.")
+    expect resumed.contains(
+      "\nTurn 5 of 40  |  you are at h4  |  energy 10/28  |  bites 0/5  |  trust 4/5\n"
+    )
+    expect resumed.contains("A ripple passes through you.")
   })
 }
 

@@ -1,6 +1,8 @@
+import codec
 import system { FakeDisk }
 import ./helpers { at }
 import ./season { Move }
+import ./session
 
 with Fs, Disk, FileInfo, FileControl = FakeDisk.new()
 
@@ -22,6 +24,22 @@ fn sample() -> History {
 
 test "a history reads back as it was" (history: History) {
   expect decode(encode(history)) == history
+}
+
+test "a season that was saved before trust was on every status line resumes where it was left" {
+  // That program wrote this for `jellyfish --seed 16`, after g, g and u.
+  Fs.files["s"] = codec.from_hex(
+    "833407e63de9ec63c13143c1bb63c1c168c0c040c13143c1bb63c1c168c0c040"
+      + "c13143c1bb63c2019d0020c0f56910845ea971"
+  ) else panic("it's hex")
+
+  history = open("s").held else panic("the file is there")
+  var (played, shown) = session.resume(history) else panic("it doesn't resume")
+  expect shown.lines()
+    .has("Turn 4 of 40  |  you are at h5  |  energy 10/28  |  bites 0/5  |  trust 4/5")
+  expect played.respond("")
+    .lines()
+    .has("Turn 5 of 40  |  you are at h4  |  energy 10/28  |  bites 0/5  |  trust 4/5")
 }
 
 test "a save that's cut short, added to or changed in any bit is refused" {
