@@ -23,6 +23,14 @@ the others are likely to be, and when the night is over you can step through all
 | Enter, `auto` | repeat your last order, or let instinct play a turn |
 | `help`, `map`, `reveal`, `quit` | read the full rules, look again, give up the night, or leave |
 
+The status line under the maps ends with the squid's trust, from 0 to 5. The squid swims four cells
+to an alarm for each point.
+
+    Turn 4 of 40  |  you are at h5  |  energy 10/28  |  bites 0/5  |  trust 4/5
+
+The squid sees its trust as it is now. The jellyfish and the hunter see it as it was at dusk, so it
+may have changed since tonight's first alarm. Seeing it change would give away where the squid is.
+
 Afterward, Enter or a turn's number shows everyone's maps over the true positions, `log` lists every
 move, and `again` or a role's name starts the next night.
 

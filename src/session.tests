@@ -197,6 +197,13 @@ test "the other two are shown the trust from dusk all night, even on resuming" {
   expect session.status_after(["reveal", "again"]).ends_with("  |  trust {level}/5")
 }
 
+test "the help says whose figure is from dusk, in its part on trust" {
+  part = guide.help.split_text("\n\n").first_where(text => text.starts_with("The squid's trust\n"))
+  expect (part else panic("there's no such part")).contains(
+    each("status line", "trust 4/5", "as it is now", "the hunter see it as it was at dusk")
+  )
+}
+
 test "an empty line repeats the last order, until it can't be paid for" {
   var session = playing("jellyfish")
   expect session.respond("flash").contains("energy 3/28")
