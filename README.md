@@ -95,6 +95,8 @@ Reading the file, copying it or opening it twice at once is cheating that the ga
   and feels the hunter's wake or sees it within four cells of that flash.
 - It's found false when the squid gets within a cell in that time, senses no hunter there, and the
   light really had none in it. So a flash that showed the hunter never lowers trust.
+- In every turn, the squid's status line ends with its trust as it is now, and the other two's with
+  its trust at dusk. That your own line is printed under your maps is only tested.
 
 **The maps**
 - In every turn of every night, whatever anyone does, no map rules out the true cell. So no map is

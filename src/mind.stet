@@ -35,7 +35,7 @@ pub spec fn Mind.has_noted(self, seen: Percept, cell: Cell) -> Bool {
 }
 
 pub fn at_dusk(seen: Percept, trust_level: trust.Level) -> Mind {
-  claim result.latest == seen
+  claim result.latest == seen and result.trust_at_dusk == trust_level
   claim if result.trust is some(held) { held.level == trust_level and held.alarms.is_empty() }
   claim every held in result.charts {
     every cell: Cell {
@@ -133,7 +133,7 @@ pub fn Mind.learn(edit self, seen: Percept) {
   require seen.role() == @role()
 
   claim never panics
-  claim @latest == seen
+  claim @latest == seen and @trust_at_dusk == old @trust_at_dusk
   claim if old @trust is some(held) { @trust == held.having_learned(seen) }
   claim every from: Trio<Cell> {
     every steps: Trio<Step> {

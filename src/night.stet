@@ -50,6 +50,12 @@ pub type Night {
     0 <= alarm.turn <= @past.size and is_real(alarm, @frame(alarm.turn).truth)
   }
 
+  // The squid knows its trust as it is now, and the other two as it was at dusk.
+  claim every role: Role {
+    @now.minds.of(role).known_trust()
+      == if role == :squid { @now.trust().level } else { @frame(0).trust().level }
+  }
+
 fn mind_at_dusk(truth: World, role: Role, trust_level: trust.Level) -> Mind {
   claim if world.are_starting_places(truth.places()) and truth.flash is none {
     is_faithful(result, truth, role)

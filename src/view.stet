@@ -12,6 +12,8 @@ pub fn maps(mind: Mind) -> Text {
 }
 
 pub fn status(mind: Mind) -> Text {
+  claim result.ends_with("trust {mind.known_trust()}/5")
+
   seen = mind.latest
   var parts: List<Text> = [
     "Turn {seen.turn + 1} of {sea.dawn}",
