@@ -65,69 +65,73 @@ Reading the file, copying it or opening it twice at once is cheating that the ga
 
 ## What's proved
 **The senses**
-- A creature senses no trace of one that's out of touch, out of the light and out of range, or of
-  plankton that was eaten in the dark. The range is the one in `help`, boundaries included.
+- A creature senses no trace of one that's out of touch, out of the light and too far off for its
+  wake to carry. Nor can it tell that plankton was eaten in the dark.
+- Out of touch and light, every wake in range is felt. The ranges are the ones in `help`, counting
+  the boundaries between layers. Which wake each action makes, if any, is only tested.
 - A wake tells a predator only who made it and which of eight ways, and never points the wrong way.
-  A ripple tells the jellyfish neither. Every wake in range that comes from the dark is felt.
-- All three sense a flash, with the true place of every creature and the true plankton within three
+  A ripple tells the jellyfish neither.
+- All three see a flash, with the true place of every creature and the true plankton within three
   cells. Whoever is seen is really there.
 
 **Nobody cheats**
-- Take two seas that have felt the same to a creature, with the same dice and the same trust at
-  dusk. The computer makes the same choices for it in both.
-- If that creature is yours, the game opens with the same text, plays or refuses the same orders,
-  and answers every line with the same text, until the dark lifts. In a season, that's given the
-  same score so far, whatever the seed and the rival's nights to come.
-- Once a night's sea is drawn, put in its place any other that a night could start with, wherever
-  the creatures and the plankton are. Every creature gets the same dice.
+- If two seas have felt the same to a creature, and it has the same dice and was told the same trust
+  at dusk, the computer makes the same choices for it in both.
+- If that creature is yours, both games open with the same text, play or refuse the same orders, and
+  give the same answers until the dark lifts. In a season, the text may also depend on the score so
+  far, but gives away nothing else of the seed or the rival's nights.
+- A creature's dice aren't made from where the creatures or the plankton are. Swap the sea for
+  another once it has been drawn, and everyone gets the same dice.
 - The dark lifts only when the night ends or you give it up, and you can't go back into that night.
 
 **Moving and energy**
-- Every action that's played is legal, and nobody spends energy that they don't have.
-- There's light only when the jellyfish flashes, which costs it 3 energy. A dash costs at least 2.
-  Only grazing, or a predator's rest, brings any in.
+- Every action that's played, yours or the computer's, has passed the same check of the rules. The
+  limits below are proved. The rest, such as no grazing while being bitten, are only tested.
 - Nobody moves farther than its speed, or is bitten or eaten from more than a cell away.
+- Nobody spends energy that they don't have. Only grazing, or a predator's rest, brings any in.
+- There's light only when the jellyfish flashes, which costs it 3 energy. A dash costs at least 2.
 
 **The squid's trust**
 - It gains 1 for each alarm that's borne out and loses 2 for each that's found false, within 0 to 5.
-  Nothing else moves it, in a night or between nights, and no alarm is judged twice.
-- An alarm is borne out when the squid is within three cells of a real flash of the last five turns,
-  and feels the hunter's wake or sees it within four cells of that flash.
-- It's found false when the squid gets within a cell in that time, senses no hunter there, and the
-  light really had none in it. So a flash that showed the hunter never lowers trust.
+  Nothing else moves it, in a night or between nights.
+- Only a real flash is an alarm. It's judged at most once, and can move trust only within five turns.
+  That it stays open for all five, to give the squid time to arrive, is only tested.
+- An open alarm is borne out when the squid is within three cells of it and senses the hunter. That
+  means feeling its wake, wherever it is, or touching or seeing it within four cells of the flash.
+- An open alarm is found false when the squid is within a cell of it and doesn't sense the hunter,
+  and the light really had none in it. So a flash that showed the hunter never lowers trust.
 - In every turn, the squid's status line ends with its trust as it is now, and the other two's with
   its trust at dusk. That your own line is printed under your maps is only tested.
 
 **The maps**
 - In every turn of every night, whatever anyone does, no map rules out the true cell. So no map is
   ever empty.
-- A cell's second character is a shade just when its map gives it a chance, however small. The
+- A cell is shaded if its map gives it any chance, however small, and otherwise it isn't. The
   exception is a cell that two or three creatures share, where their letters leave no room.
-- The minds that the choices were made from are kept unchanged for the replay.
-- Playing a turn never panics, in the rules, the maps or the computer's choices.
+- The maps that the creatures chose from are kept unchanged for the replay.
+- Playing a turn never crashes in applying the rules, updating the maps or choosing for the computer.
 
 **Seasons**
 - A night is scored once, as the dark lifts, by how it ended or as given up. No result changes
   afterward, the role stays the same, and there are at most five nights.
 - Each ending is worth what the table above says.
-- The jellyfish starts with the wounds described above, and outside a season with none. Each sea and
-  its dice are the generator's next, in a season or not.
-- The rival's results depend only on the seed and the role. The only night of the rival's that a line
-  asks for is in the latest sea that you've finished, and none while you're still in the dark.
-  Scoring a night, or looking at the rival's, changes neither your night nor the generator.
-- A line either leaves a season as it was, apart from the replay's place, or adds one move to the
-  end of its history. Making that move again, as resuming does, shows the same text and leaves the
-  same night, dice, score and order to repeat.
-- The function that prints a line's answer does so only after a save of that history has succeeded,
-  or if the file held it already.
+- In your nights, the jellyfish starts with the wounds described above, or outside a season with none.
+- Each of your nights takes the next sea and dice from the random generator, in a season or not.
+- The rival's results depend only on the seed and the role. Its night is played or shown only for the
+  sea that you've just finished, and never while you're in the dark. Scoring it or looking at it
+  changes neither your night nor the seas to come.
+- A line that changes a season is recorded as one move. Replaying that move, as resuming does, shows
+  the same text and leaves the same night, dice, score and order to repeat. Your place in the replay
+  isn't recorded.
+- The code that prints an answer in a season does so only once the moves so far are saved.
 
 ## Where the proofs stop
-- They end at the text that the session returns. That the program prints just that text is tested.
+- They cover the text that the game works out. That the program prints just that text is tested.
 - They say that the screen can't depend on what's hidden, and whether a cell gets a shade, but not
   which shade, or that each cell of the right map is put in its place. The screen and the replay's
   letters, shades and percentages are tested, character by character, against a plain model.
-- Reading orders, building text and setting up a night aren't proved to be free of panics, and the
-  proofs say nothing of a call that has one.
+- Reading orders, building text and setting up a night aren't proved to be free of crashes, and the
+  proofs say nothing of a step that crashes.
 - The dice are drawn after the sea, from the same generator. That drawing the sea only moves the
   generator on is tested, and its numbers are trusted to be unrelated. The seed gives both, so you
   can dive into a sea that you've already seen, or scout a season whose seed you chose yourself.
@@ -145,7 +149,7 @@ Reading the file, copying it or opening it twice at once is cheating that the ga
   bearings a wake is given.
 - That the computer's squid stays away once its trust is gone, that each role wins its share of
   nights, and that honest alarms save the jellyfish more often than silence or crying wolf.
-- That the rival plays as `auto` does, that the score's text and totals are right, and that a season
-  keeps its seed back until the end.
+- That the rival plays your five seas as `auto` does, with its own trust and wounds.
+- That the score's text and totals are right, and that a season keeps its seed back until the end.
 - That a season's file reads back, and is refused if it's cut short or has a bit changed. That a kill,
   a power cut or a failing disk during a save leaves the season as it was before the move or after it.
