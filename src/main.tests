@@ -1,7 +1,7 @@
 // These tests run the real main on a simulated machine.
 import server/scenarios {
-  CommandResult, becomes_true, check_all_or_nothing, read_file_bytes, run_command, set_disk_fault,
-  start_command, write_file,
+  CommandResult, HostProcess, becomes_true, check_all_or_nothing, read_file, read_file_bytes,
+  remove_file, run_command, set_disk_fault, start_command, write_file,
 }
 
 fn with_game(scene: fn()) { scenarios.run(main, autostart: false, scene) }
@@ -191,5 +191,62 @@ test "a kill, a power cut or a failing disk leaves the season before a move or a
   with_game(() => {
     _ = run_command("jellyfish --seed 27 --season s", input: "f\nreveal\n")
     check_all_or_nothing("--season s", input: "again\n", reads: ["--season s"])
+  })
+}
+
+// Starts the game, and leaves it waiting for a line.
+fn open_window(command: Str) -> HostProcess {
+  window = start_command(command)
+  expect becomes_true(1s, () => window.stdout().contains("?"))
+  window
+}
+
+// Types a line, and returns what's printed before the window asks for the next or exits.
+fn answer_in(window: HostProcess, line: Str) -> Text {
+  start = window.stdout().size
+  window.type_text("{line}\n")
+  expect becomes_true(1s, () => window.stdout()[start..].contains("?") or window.exit_code() == 2)
+  window.stdout()[start..]
+}
+
+const changed = "jellyfish: the season's file has changed, so that move wasn't saved\n"
+
+// The window shows nothing of this move, says why, and exits.
+fn expect_refused_move(window: HostProcess, line: Str) {
+  expect answer_in(window, line) == ""
+  expect window.exit_code() == 2 and window.stderr() == changed
+}
+
+test "a forgotten window can look, but can't undo what another has played" with scenarios {
+  with_game(() => {
+    forgotten = open_window("jellyfish --seed 27 --season s")
+    expect run_command("--season s", input: "w\nw\nquit\n").exit_code == 0
+    saved = read_file_bytes("s")
+
+    expect answer_in(forgotten, "score").starts_with("Total: you 0, rival 0\n")
+    expect_refused_move(forgotten, each("w", "reveal"))
+    expect read_file_bytes("s") == saved
+    expect run_command("--season s").stdout
+      .contains("\nTurn 3 of 40  |  you are at r4  |  energy 6/28  |  bites 0/5  |  trust 4/5\n")
+  })
+}
+
+test "a file that takes the name while the game asks for a role is left alone" with scenarios {
+  with_game(() => {
+    window = open_window("--season t")
+    write_file("t", "my notes")
+    expect_refused_move(window, "jellyfish")
+    expect read_file("t") == "my notes"
+  })
+}
+
+test "a season whose file was removed is saved again by its next move" with scenarios {
+  with_game(() => {
+    window = open_window("jellyfish --seed 27 --season r")
+    _ = answer_in(window, "w")
+    remove_file("r")
+    expect read_file_bytes("r") is none
+    expect answer_in(window, "w").contains("\nTurn 3 of 40")
+    expect run_command("--season r").stdout.contains("\nTurn 3 of 40")
   })
 }
