@@ -1,9 +1,13 @@
 import cli
+import file_changes { Snapshot }
 import io
 import ./creatures { Role }
 import ./guide
 import ./save { SeasonFile }
 import ./session { Session }
+
+// Nothing is written without first comparing the file with what it's expected to hold.
+claim never uses files except [files.read, io.sync_parent, Snapshot.replace_if_unchanged]
 
 // The Jellyfish Raises the Alarm: a three-sided pursuit in the dark.
 data Options {

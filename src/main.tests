@@ -1,4 +1,5 @@
 // These tests run the real main on a simulated machine.
+import sim
 import server/scenarios {
   CommandResult, HostProcess, becomes_true, check_all_or_nothing, read_file, read_file_bytes,
   remove_file, run_command, set_disk_fault, start_command, write_file,
@@ -248,5 +249,97 @@ test "a season whose file was removed is saved again by its next move" with scen
     expect read_file_bytes("r") is none
     expect answer_in(window, "w").contains("\nTurn 3 of 40")
     expect run_command("--season r").stdout.contains("\nTurn 3 of 40")
+  })
+}
+
+type Seat = first | second | third
+type Foreign = empty | notes | huge | earlier_save
+
+// What may happen to a season's file. A move ends or begins a night, or else is a turn.
+type Event = open(Seat) | move(Seat, ends_night: Bool) | look(Seat) | remove | write(Foreign)
+type Events = List<Event> where it.size <= 16
+
+// A running game, and what the file held when it last read or saved it.
+data Window { process: HostProcess, known: List<u8>? }
+
+// Returns none if the file isn't a season.
+fn window_on_season() -> Window? {
+  process = start_command("jellyfish --seed 27 --season s")
+  expect becomes_true(1s, () => process.stdout().contains("?") or process.exit_code() == 2)
+  if process.exit_code() is none { Window { process, known: read_file_bytes("s") } } else { none }
+}
+
+// Returns none once the window has exited.
+fn Window.after_move(self, ends_night: Bool) -> Window? {
+  if @process.stdout().contains("The season is over.") { return self }
+  is_dark = @process.stdout().ends_with("{guide.prompt(:jellyfish)}\n")
+  line = if not is_dark { "again" } else if ends_night { "reveal" } else { "w" }
+  found = read_file_bytes("s")
+  if found is not none and found != @known {
+    expect_refused_move(@process, line)
+    expect read_file_bytes("s") == found
+    return none
+  }
+
+  answer = answer_in(@process, line)
+  expect answer != "" and run_command("--season s").stdout.ends_with(answer)
+  Window { ..self, known: read_file_bytes("s") }
+}
+
+test "a move is saved just when the file is missing, or is as its window left it" (events: Events)
+    with scenarios {
+  set_time_limit(120s)
+  with_game(() => {
+    var windows = Seat.all.map(_ => window_on_season())
+    earlier_save = read_file_bytes("s") else panic("it was saved")
+    for event in events {
+      found = read_file_bytes("s")
+      match event {
+        :open(seat) => windows[Int(seat)] = window_on_season()
+        :move(seat, ends_night) => if windows[Int(seat)] is some(window) {
+          windows[Int(seat)] = window.after_move(ends_night)
+        }
+        :look(seat) => if windows[Int(seat)] is some(window) {
+          expect answer_in(window.process, "score").contains("Total: ")
+        }
+        :remove => if found is not none { remove_file("s") }
+        :write(:empty) => write_file("s", "")
+        :write(:notes) => write_file("s", "my notes")
+        :write(:huge) => write_file("s", earlier_save + List.filled(70_000, u8(0)))
+        :write(:earlier_save) => write_file("s", earlier_save)
+      }
+
+      if event is :look(_) or (event is :open(_) and found is not none) {
+        expect read_file_bytes("s") == found
+      }
+    }
+  })
+}
+
+test "of two windows that move at the same instant, one is kept and the other refused"
+    with scenarios {
+  set_time_limit(120s)
+  with_game(() => {
+    start = each("no file yet", "a season", "a season that's removed")
+    if start != "no file yet" { _ = run_command("jellyfish --seed 27 --season s") }
+    (a, b) = (open_window("--season s"), open_window("--season s"))
+    if start == "a season that's removed" { remove_file("s") }
+    (line_a, line_b) = if start == "no file yet" { ("hunter", "squid") } else { ("u", "d") }
+
+    // The second moves just before each of the first's file operations in turn.
+    operation = each(1..=40)
+    (answer_a, during) = sim.pause_at_file_operation(
+      operation,
+      100ms,
+      () => answer_in(a, line_a),
+      _ => answer_in(b, line_b),
+    )
+
+    if operation == 40 { expect during is none }  // So no operation was left out.
+    answer_b = during else answer_in(b, line_b)
+    expect (answer_a == "") != (answer_b == "")
+    (kept, refused) = if answer_a == "" { (answer_b, a) } else { (answer_a, b) }
+    expect refused.exit_code() == 2 and refused.stderr() == changed
+    expect run_command("--season s").stdout.ends_with(kept)
   })
 }
