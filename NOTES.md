@@ -24,6 +24,8 @@
 12. Nothing that I do changes the rival's nights, they never touch mine, and I learn nothing of one
     until my own night in that sea is over.
 13. Each night of a season is scored exactly once, by how it ended.
+14. A move that I've been shown is never lost to another window, and the game never overwrites a file
+    that isn't my season.
 
 ## Other rules
 The game's `help` gives the numbers for moving, sensing, trust, wounds and points.
@@ -72,3 +74,6 @@ The game's `help` gives the numbers for moving, sensing, trust, wounds and point
 - A resumed season shows again all that its latest move showed: the opening at dusk, the screen and
   news after a turn, or the maps, alarms, ending and score. Enter then replays from dusk.
 - Only a new night, a turn and giving up write to a season's file. Looking at a season never does.
+- Whether a season's file has changed goes by its bytes, so one that's put back as it was hasn't. A
+  folder or a pipe in its place is a change. If it's removed, the first window to move saves its own
+  season there, however far behind that is.

@@ -61,7 +61,12 @@ at any time, and can't take anything back. A finished season can still be looked
 says why and exits with code 2 if it can't save, if the file is empty, damaged or not a season, or if
 you give a role or a seed that isn't the season's. Without `--season`, nothing is written.
 
-Reading the file, copying it or opening it twice at once is cheating that the game doesn't stop.
+You can open a season in several windows, and look at it in any. But a window saves only if the file
+holds just what that window last read or saved, or there's no file. Otherwise it leaves the file
+alone, shows nothing of the move, says that the season's file has changed, and exits with code 2.
+Resume the season to go on from its latest move. Of two windows that move at once, one is refused.
+
+Reading the file or copying it is cheating that the game doesn't stop.
 
 ## What's proved
 **The senses**
@@ -124,6 +129,8 @@ Reading the file, copying it or opening it twice at once is cheating that the ga
   the same text and leaves the same night, dice, score and order to repeat. Your place in the replay
   isn't recorded.
 - The code that prints an answer in a season does so only once the moves so far are saved.
+- A save asks to replace only the bytes that its window last read or saved, or no file at all, and
+  the program has no other way to write.
 
 ## Where the proofs stop
 - They cover the text that the game works out. That the program prints just that text is tested.
@@ -137,6 +144,9 @@ Reading the file, copying it or opening it twice at once is cheating that the ga
   can dive into a sea that you've already seen, or scout a season whose seed you chose yourself.
 - Resuming is proved a move at a time. That a whole resumed season answers as an unbroken one does is
   tested, by stopping at random lines.
+- Comparing a file and replacing it is left to Stet's library, where windows take turns. Other
+  programs don't, so what one writes over a season, or behind a link, in the instant between the two
+  can still be lost.
 - The proofs count cells with the game's own measure of distance, which is tested.
 
 ## What's only tested
@@ -153,3 +163,5 @@ Reading the file, copying it or opening it twice at once is cheating that the ga
 - That the score's text and totals are right, and that a season keeps its seed back until the end.
 - That a season's file reads back, and is refused if it's cut short or has a bit changed. That a kill,
   a power cut or a failing disk during a save leaves the season as it was before the move or after it.
+- That a move is refused just when the file has changed, and that of two windows that move at the
+  same instant, one is kept and the other refused.

@@ -1,13 +1,12 @@
 import cli
-import file_changes { Snapshot }
 import io
 import ./creatures { Role }
 import ./guide
 import ./save { SeasonFile }
 import ./session { Session }
 
-// Nothing is written without first comparing the file with what it's expected to hold.
-claim never uses files except [files.read, io.sync_parent, Snapshot.replace_if_unchanged]
+// Every write goes through `keep`, whose claims say what it may replace.
+claim never uses files except [files.read, io.sync_parent, SeasonFile.keep]
 
 // The Jellyfish Raises the Alarm: a three-sided pursuit in the dark.
 data Options {
@@ -20,7 +19,13 @@ Options is cli.Cli {
   role as "ROLE", seed as "--seed N", season as "--season FILE"
 }
 
-type Problem = unopened(io.Error) | not_a_season | other_role(Role) | other_seed | unsaved(io.Error)
+type Problem =
+  | unopened(io.Error)
+  | not_a_season
+  | other_role(Role)
+  | other_seed
+  | changed
+  | unsaved(io.Error)
 
 // No message may give the season's seed.
 Problem is Shown {
@@ -30,6 +35,7 @@ Problem is Shown {
       :not_a_season => "that file isn't a saved season, or is damaged"
       :other_role(role) => "that season is played as the {role.name}"
       :other_seed => "that season has a different seed"
+      :changed => "the season's file has changed, so that move wasn't saved"
       :unsaved(e) => "can't save the season: {e}"
     }
   }
@@ -58,7 +64,12 @@ fn show(text: Str, conversation: Session, edit file: SeasonFile?) {
   }
 
   if edit file is some(kept) and conversation.history() is some(history) {
-    kept.keep(history) catch e { fail Problem.unsaved(e) }
+    kept.keep(history) catch e {
+      match e {
+        io.Error(reason) => fail Problem.unsaved(reason)
+        save.Changed(_) => fail Problem.changed
+      }
+    }
   }
 
   Console.print(text)

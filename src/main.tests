@@ -343,3 +343,19 @@ test "of two windows that move at the same instant, one is kept and the other re
     expect run_command("--season s").stdout.ends_with(kept)
   })
 }
+
+test "a file that appears during a season's first save is left alone" with scenarios {
+  with_game(() => {
+    window = open_window("--season t")
+    operation = each(1..=40)
+    (_, written) = sim.pause_at_file_operation(
+      operation,
+      100ms,
+      () => answer_in(window, "jellyfish"),
+      _ => write_file("t", "my notes"),
+    )
+
+    if operation == 40 { expect written is none }  // So no operation was left out.
+    if written is not none { expect read_file("t") == "my notes" }
+  })
+}
