@@ -126,6 +126,27 @@ test "quitting neither dodges a false alarm nor reopens a night" with scenarios 
   })
 }
 
+test "a role's letter doesn't lose a season's replay, and its name still goes on" with scenarios {
+  with_game(() => {
+    dusk = "\nTurn 1 of 40  |  you are at l9  |  energy 8/8  |  trust 4/5\n"
+    window = open_window("squid --seed 3 --season y")
+    _ = answer_in(window, "reveal")
+    saved = read_file_bytes("y")
+    rivals_log = answer_in(window, "rival")
+    for letter in ["s", "h", "j"] {
+      expect answer_in(window, letter)
+        .starts_with("The night is over. Its turns run from 0, for dusk, to 0.\n")
+      expect read_file_bytes("y") == saved
+    }
+
+    expect answer_in(window, "rival") == rivals_log and rivals_log.starts_with("turn  jellyfish")
+    opening = answer_in(window, "squid")
+    expect opening.starts_with("\nNight 2 of 5.\n") and opening.contains(dusk)
+    expect run_command("squid --seed 3", input: "reveal\ns\n").stdout
+      .ends_with("{dusk}{guide.prompt(:squid)}\n")
+  })
+}
+
 test "a finished season can be looked at, with no need to save" with scenarios {
   with_game(() => {
     _ = run_command("squid --seed 27 --season s", input: "reveal\nagain\n".repeat(5))
