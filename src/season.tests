@@ -131,6 +131,27 @@ test "a season keeps its role, and its prompts offer only what's allowed" {
   expect not Role.all.any(role => played.prompt().contains(role.name))
 }
 
+test "once a season has begun, a lone letter is an unknown word, unless it's an order or quit" {
+  (role, stage) = (each(Role.all), each(0, 1, 9))  // In the dark, between nights, and at the end.
+  var played = Session.for_season(27)
+  _ = played.respond(role.letter)
+  for step in 0..stage {
+    _ = played.respond(if step % 2 == 0 { "reveal" } else { "again" })
+  }
+
+  before = played.history() else panic("a letter begins a season")
+  unknown = played.respond("whale")
+  for letter in "abcdefghijklmnopqrstuvwxyz".chars {
+    if letter == 'q' or (stage == 0 and letter is 'u' | 'd' | 'l' | 'r' | 'w' | 'g' | 'f') {
+      continue
+    }
+
+    for line in ["{letter}", " {letter} ".upper_ascii()] {
+      expect played.respond(line) == unknown and played.history() == before
+    }
+  }
+}
+
 test "until it's wounded, a season has the seas and dice of the same seed outside one" {
   (seed, role) = (each(0..3), each(Role.all))
   var played = Session.for_season(seed), plain = Session.new(seed)

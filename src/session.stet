@@ -323,6 +323,12 @@ pub fn Session.respond(edit self, line: Str) -> Text uses nothing {
     }
   }
 
+  // A season's replay can't be had back, so it's left only by `again` or the role's full name.
+  claim if old @game is some(before) and before.season is not none and Session.begin called {
+    line.lower_ascii().words().list() is [first, ..]
+      and (first == "again" or first == before.player.name)
+  }
+
   lowered = line.lower_ascii()
   words = lowered.words().list()
   if words is ["help" | "?"] { return guide.help }
