@@ -66,7 +66,8 @@ The game's `help` gives the numbers for moving, sensing, trust, wounds and point
 - `quit` or the end of input leaves at once, with exit code 0, and reveals nothing.
 - A season has the seas and dice that the same seed and `again` give outside one.
 - A season begins, and its file is made, once the role is known. Leaving before that writes nothing.
-- Between a season's nights, naming my own role changes nothing, so it does what `again` does.
+- Between a season's nights, my role's full name does what `again` does, and so does `again` with its
+  name or letter. Once a season has begun, a lone `j`, `h` or `s` is answered like any unknown word.
 - `score` and `rival` are orders only in a season. `rival` shows the latest night, and is refused in
   the dark even if earlier nights are over.
 - A season's seed is given after the fifth night's score. No message gives it earlier, not even the

@@ -54,7 +54,8 @@ its own nights. The seed is given only when the fifth night is over.
 | given up | 0 | 0 | 0 |
 
 `score` shows how it stands, and costs no turn. Once a night is over, `rival` lists the rival's moves
-in that sea, and `again` starts the next night.
+in that sea, and `again` or your role's full name starts the next night. A lone `j`, `h` or `s`
+doesn't, since the last night's replay can't be shown again.
 
 Each new night, turn and giving up is saved before you see its result, so you can quit or be killed
 at any time, and can't take anything back. A finished season can still be looked at. The program
@@ -119,6 +120,7 @@ Reading the file or copying it is cheating that the game doesn't stop.
 **Seasons**
 - A night is scored once, as the dark lifts, by how it ended or as given up. No result changes
   afterward, the role stays the same, and there are at most five nights.
+- Only a line that begins with `again` or your role's full name can start the next night.
 - Each ending is worth what the table above says.
 - In your nights, the jellyfish starts with the wounds described above, or outside a season with none.
 - Each of your nights takes the next sea and dice from the random generator, in a season or not.

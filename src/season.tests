@@ -120,12 +120,15 @@ test "the help explains seasons" {
 test "a season keeps its role, and its prompts offer only what's allowed" {
   var played = Session.for_season(27)
   _ = say(edit played, ["j", "reveal"])
-  expect played.respond(each("hunter", "s", "again squid"))
+  expect played.respond(each("hunter", "squid", "again s", "again squid"))
     == "You're the jellyfish for the whole season."
   expect played.prompt().contains("again")
   expect not Role.all.any(role => played.prompt().contains(role.name))
 
-  for line in ["again", "j", "jellyfish", "again j"] { _ = say(edit played, [line, "reveal"]) }
+  for line in ["again", "again jellyfish", "jellyfish", "again j"] {
+    _ = say(edit played, [line, "reveal"])
+  }
+
   expect played.respond("score").contains("Night 5:")
   expect not played.prompt().contains("again")
   expect not Role.all.any(role => played.prompt().contains(role.name))

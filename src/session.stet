@@ -72,9 +72,11 @@ fn parse_role(word: Str) -> Role? {
   Role.all.first_where(role => word == role.name or word == role.letter.lower_ascii())
 }
 
-fn role_for_next_night(words: [Str], last_role: Role) -> Role? {
+// In a season, a lone letter is likelier to be a guess at `score` or `help` than a role.
+fn Game.role_for_next_night(self, words: [Str]) -> Role? {
   match words {
-    ["again"] => last_role
+    ["again"] => @player
+    [word] if @season is not none => Role.all.first_where(role => word == role.name)
     ["again", word] | [word] => parse_role(word)
     else => none
   }
@@ -353,7 +355,7 @@ pub fn Session.respond(edit self, line: Str) -> Text uses nothing {
 
   match game.stage {
     :in_the_dark(last_choice) => game.respond_in_the_dark(words, last_choice)
-    :revealed(_) if role_for_next_night(words, game.player) is some(role) => {
+    :revealed(_) if game.role_for_next_night(words) is some(role) => {
       if game.season is some(current) and current.refusal(role) is some(why) { return why }
       @begin(role)
     }
