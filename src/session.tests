@@ -197,6 +197,30 @@ test "the other two are shown the trust from dusk all night, even on resuming" {
   expect session.status_after(["reveal", "again"]).ends_with("  |  trust {level}/5")
 }
 
+test "from its first flash, the jellyfish is told what trust was, until the next night" {
+  var session = playing("jellyfish", 27)
+  expect session.status_after(["f"])
+    == "Turn 2 of 40  |  you are at r4  |  energy 3/28  |  bites 0/5  |  trust was 4/5"
+  expect session.status_after(["f", "w", "w", "w", "w", "w"])
+    == "Turn 8 of 40  |  you are at r4  |  energy 0/28  |  bites 0/5  |  trust was 4/5"
+  expect session.status_after(["reveal", "again"])
+    == "Turn 1 of 40  |  you are at c6  |  energy 6/28  |  bites 0/5  |  trust 0/5"
+}
+
+test "so is the hunter, from the screen that shows the flash, after map and on resuming" {
+  var session = Session.for_season(1885)
+  expect session.status_after(["hunter", "auto", "auto", "auto", "auto"])
+    == "Turn 5 of 40  |  you are at l4  |  energy 6/6  |  bites 0/5  |  trust 4/5"
+
+  status = "Turn 6 of 40  |  you are at k4  |  energy 6/6  |  bites 0/5  |  trust was 4/5"
+  expect session.respond("auto").contains("\n{status}\nA wheel of blue light bursts out at p5!")
+  expect session.status_after(["map"]) == status
+
+  history = session.history() else panic("it's a season")
+  (_, shown) = resume(history) else panic("it doesn't resume")
+  expect shown.lines().has(status)
+}
+
 test "the help says whose figure is from dusk, in its part on trust" {
   part = guide.help.split_text("\n\n").first_where(text => text.starts_with("The squid's trust\n"))
   expect (part else panic("there's no such part")).contains(
