@@ -56,6 +56,10 @@ pub type Night {
       == if role == :squid { @now.trust().level } else { @frame(0).trust().level }
   }
 
+pub spec fn Night.has_had_flash(self) -> Bool {
+  @now.truth.flash is not none or any frame in @past { frame.truth.flash is not none }
+}
+
 fn mind_at_dusk(truth: World, role: Role, trust_level: trust.Level) -> Mind {
   claim if world.are_starting_places(truth.places()) and truth.flash is none {
     is_faithful(result, truth, role)

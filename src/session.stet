@@ -472,6 +472,18 @@ pub fn the_opening_tells_only_what_is_sensed(
   )
 }
 
+// A status line that gives the squid's trust with no "was" gives it as it really is. The other two
+// have "was", and dusk's figure, just when there has been a flash, which everyone sees.
+pub proof fn the_status_line_is_true_of_the_squid(played: Night, role: Role) {
+  claim view.status(played.now.minds.of(role)).ends_with(
+    if role != :squid and played.has_had_flash() {
+      "trust was {played.frame(0).trust().level}/5"
+    } else {
+      "trust {played.now.trust().level}/5"
+    }
+  )
+}
+
 // Two sessions in the same season, which differ at most in the turn that a replay has reached.
 spec fn are_in_step(a: Session, b: Session) -> Bool {
   a.game is some(x)

@@ -1,4 +1,5 @@
 import ./chart { Chart }
+import ./helpers
 import ./sea
 import ./world { World }
 
@@ -219,6 +220,29 @@ test "so is the hunter, from the screen that shows the flash, after map and on r
   history = session.history() else panic("it's a season")
   (_, shown) = resume(history) else panic("it doesn't resume")
   expect shown.lines().has(status)
+}
+
+test "whatever is played, the status line is true of the squid's trust, and fits" (
+  seed: u32,
+  role: Role,
+) {
+  set_time_limit(120s)
+  var rng = random.new(seed)
+  var played = night.at_dusk(edit rng, rng.between(0, 5))
+  at_dusk = played.now.trust().level
+  var has_flashed = false
+  while played.ending() is none {
+    status = view.status(played.now.minds.of(role))
+    expect status.char_count() <= 80
+    if has_flashed and role != :squid {
+      expect status.ends_with("  |  trust was {at_dusk}/5")
+    } else {
+      expect status.ends_with("  |  trust {played.now.trust().level}/5")
+    }
+
+    played.play(:jellyfish, helpers.random_act(played.now.truth, :jellyfish, edit rng))
+    if played.now.truth.flash is not none { has_flashed = true }
+  }
 }
 
 test "the help says whose figure is from dusk, in its part on trust" {
