@@ -1,11 +1,5 @@
 # Notes
 
-## Open questions about the spec
-- Should the jellyfish and the hunter see the squid's trust change during a night? Their status line
-  keeps the figure from dusk, so once the squid has judged an alarm, it can be out of date. A live
-  figure would break rule 1: a change would tell them that the squid, unseen, has come to a flash,
-  and whether it found the hunter there. To show one, rule 1 would need an exception.
-
 ## Rules that must always hold
 1. Nobody cheats: each creature, mine included, acts only on what it has sensed or seen in a flash.
 2. A flash never lies. It shows everything nearby, where it really is, to everyone.
@@ -26,6 +20,7 @@
 13. Each night of a season is scored exactly once, by how it ended.
 14. A move that I've been shown is never lost to another window, and the game never overwrites a file
     that isn't my season.
+15. My status line tells me nothing that my creature hasn't sensed.
 
 ## Other rules
 The game's `help` gives the numbers for moving, sensing, trust, wounds and points.
@@ -43,7 +38,8 @@ The game's `help` gives the numbers for moving, sensing, trust, wounds and point
   or in a season, until the season does.
 - Everyone is told the squid's trust at dusk. During the night only the squid knows how it changes.
   Every status line ends with it: the squid's as it is now, and the other two's as it was at dusk,
-  even if they've seen the squid come to an alarm, or have resumed a season since.
+  even if they've seen the squid come to an alarm. Theirs says `trust was` from the screen that shows
+  tonight's first flash until the night ends, including after `map` and on resuming a season.
 - An alarm's outcome is what the squid finds when it gets there. It sees a flash however far off it
   is, but that alone doesn't change its trust.
 - An honest alarm is one whose light showed the hunter. The squid can judge only by what it sensed,

@@ -28,8 +28,9 @@ to an alarm for each point.
 
     Turn 4 of 40  |  you are at h5  |  energy 10/28  |  bites 0/5  |  trust 4/5
 
-The squid sees its trust as it is now. The jellyfish and the hunter see it as it was at dusk, so it
-may have changed since tonight's first alarm. Seeing it change would give away where the squid is.
+The squid sees its trust as it is now. The jellyfish and the hunter see it as it was at dusk, since
+seeing it change would give away where the squid is. Only an alarm can change it, so from tonight's
+first flash until the night ends, their line says `trust was 4/5`, whether or not it has changed.
 
 Afterward, Enter or a turn's number shows everyone's maps over the true positions, `log` lists every
 move, and `again` or a role's name starts the next night.
@@ -106,8 +107,9 @@ Reading the file or copying it is cheating that the game doesn't stop.
   means feeling its wake, wherever it is, or touching or seeing it within four cells of the flash.
 - An open alarm is found false when the squid is within a cell of it and doesn't sense the hunter,
   and the light really had none in it. So a flash that showed the hunter never lowers trust.
-- In every turn, the squid's status line ends with its trust as it is now, and the other two's with
-  its trust at dusk. That your own line is printed under your maps is only tested.
+- In every turn, the squid's status line ends with its trust as it is now. So do the other two's until
+  the night's first flash, and from then on they end with `trust was` and its trust at dusk. That
+  your own line is printed under your maps, and fits in 80 columns, is only tested.
 
 **The maps**
 - In every turn of every night, whatever anyone does, no map rules out the true cell. So no map is

@@ -90,8 +90,9 @@ pub const help = """
     An alarm that it doesn't get to within {trust.turns_to_check} turns changes nothing.
     Its trust lasts from night to night. If you're the squid, it's only advice.
     The status line ends with it, as in trust {trust.first_level}/{trust.highest}. The squid sees it as it is now.
-    The jellyfish and the hunter see it as it was at dusk: they can't sense what
-    the squid has made of tonight's alarms, so it may have changed since.
+    The jellyfish and the hunter see it as it was at dusk. They can't sense what
+    the squid makes of an alarm, so from tonight's first flash their line says
+    trust was {trust.first_level}/{trust.highest}, whether or not it has changed since.
 
   Seasons
     With --season FILE, you play {nights_per_season} nights in one role, against a rival who plays

@@ -35,7 +35,7 @@ pub spec fn Mind.has_noted(self, seen: Percept, cell: Cell) -> Bool {
 }
 
 pub fn at_dusk(seen: Percept, trust_level: trust.Level) -> Mind {
-  claim result.latest == seen and result.trust_at_dusk == trust_level
+  claim result.latest == seen and result.trust_at_dusk == trust_level and result.last_flash is none
   claim if result.trust is some(held) { held.level == trust_level and held.alarms.is_empty() }
   claim every held in result.charts {
     every cell: Cell {
@@ -64,6 +64,9 @@ pub fn Mind.place(self) -> Cell { @latest.place() }
 // The squid's trust, as this creature last knew it. Only the squid follows it through the night,
 // since a change would tell the others where the squid is, and what it has found.
 pub fn Mind.known_trust(self) -> trust.Level { @trust?.level else @trust_at_dusk }
+
+// Whether the squid's trust may have changed since then, which takes a flash.
+pub fn Mind.is_unsure_of_trust(self) -> Bool { @trust is none and @last_flash is not none }
 
 pub fn Mind.chart(self, subject: Role) -> read Chart {
   @charts.first_where(each => each.subject == subject) else panic("nobody charts itself")
@@ -134,6 +137,7 @@ pub fn Mind.learn(edit self, seen: Percept) {
 
   claim never panics
   claim @latest == seen and @trust_at_dusk == old @trust_at_dusk
+  claim (@last_flash is none) == (old @last_flash is none and seen.flash is none)
   claim if old @trust is some(held) { @trust == held.having_learned(seen) }
   claim every from: Trio<Cell> {
     every steps: Trio<Step> {

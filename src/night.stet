@@ -56,6 +56,12 @@ pub type Night {
       == if role == :squid { @now.trust().level } else { @frame(0).trust().level }
   }
 
+  // Everyone knows whether there has been a flash, and until there is, trust stays as it was.
+  claim every role: Role {
+    (@now.minds.of(role).last_flash is not none) == @has_had_flash()
+  }
+  claim @has_had_flash() or @now.trust().level == @frame(0).trust().level
+
 pub spec fn Night.has_had_flash(self) -> Bool {
   @now.truth.flash is not none or any frame in @past { frame.truth.flash is not none }
 }
@@ -153,6 +159,7 @@ fn mind_after(before: Mind, truth: World, role: Role) -> Mind {
     result.trust == held.having_learned(senses.perceive(truth, role))
   }
 
+  claim (result.last_flash is none) == (before.last_flash is none and truth.flash is none)
   claim identical(result, before.having_learned(senses.perceive(truth, role)))
 
   before.having_learned(senses.perceive(truth, role))

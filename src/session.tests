@@ -189,7 +189,7 @@ test "the other two are shown the trust from dusk all night, even on resuming" {
   var session = Session.for_season(27)
   _ = session.respond(role)
   status = session.status_after(lines)
-  expect session.night().now.trust().level == level and status.ends_with("  |  trust 4/5")
+  expect session.night().now.trust().level == level and status.ends_with("  |  trust was 4/5")
   expect session.status_after(["map"]) == status
 
   history = session.history() else panic("it's a season")
@@ -248,7 +248,14 @@ test "whatever is played, the status line is true of the squid's trust, and fits
 test "the help says whose figure is from dusk, in its part on trust" {
   part = guide.help.split_text("\n\n").first_where(text => text.starts_with("The squid's trust\n"))
   expect (part else panic("there's no such part")).contains(
-    each("status line", "trust 4/5", "as it is now", "the hunter see it as it was at dusk")
+    each(
+      "status line",
+      "trust 4/5",
+      "as it is now",
+      "the hunter see it as it was at dusk",
+      "first flash",
+      "trust was 4/5",
+    )
   )
 }
 

@@ -12,7 +12,13 @@ pub fn maps(mind: Mind) -> Text {
 }
 
 pub fn status(mind: Mind) -> Text {
-  claim result.ends_with("trust {mind.known_trust()}/5")
+  claim result.ends_with(
+    if mind.is_unsure_of_trust() {
+      "trust was {mind.known_trust()}/5"
+    } else {
+      "trust {mind.known_trust()}/5"
+    }
+  )
 
   seen = mind.latest
   var parts: List<Text> = [
@@ -22,7 +28,8 @@ pub fn status(mind: Mind) -> Text {
   ]
 
   if seen.bites is some(bites) { parts.push("bites {bites}/{fatal_bites}") }
-  parts.push("trust {mind.known_trust()}/{trust.highest}")
+  label = if mind.is_unsure_of_trust() { "trust was" } else { "trust" }
+  parts.push("{label} {mind.known_trust()}/{trust.highest}")
   parts.join("  |  ")
 }
 

@@ -88,6 +88,15 @@ test "everyone's status line ends with the squid's trust" {
     == "Turn 1 of 40  |  you are at n1  |  energy 6/6  |  bites 0/5  |  trust 3/5"
 }
 
+test "the longest status line fits in 80 columns" {
+  var late = World { ..staged("e5", "n1", "o9"), turn: 38 }
+  late.bodies.jellyfish.energy = 27
+  longest = status(mind_after(:jellyfish, late, [acts(:flash)]))
+  expect longest
+    == "Turn 40 of 40  |  you are at e5  |  energy 24/28  |  bites 0/5  |  trust was 3/5"
+  expect longest.size <= 80
+}
+
 test "the screen doesn't give away that the squid has come to an alarm unfelt" {
   // The jellyfish flashes and swims off. In one sea the squid then creeps up to the spot.
   start = staged("j4", "a1", "o9")
@@ -102,7 +111,7 @@ test "the screen doesn't give away that the squid has come to an alarm unfelt" {
   role = each(Role.jellyfish, Role.hunter)
   (a, b) = (mind_after(role, start, judged), mind_after(role, start, ignored))
   expect a.latest == b.latest
-  expect screen(a) == screen(b) and status(a).ends_with("trust 3/5")
+  expect screen(a) == screen(b) and status(a).ends_with("trust was 3/5")
 }
 
 test "the player is shown whoever is lit or touched where it really is, and nobody else" {
