@@ -157,8 +157,11 @@ Reading the file or copying it is cheating that the game doesn't stop.
 - That a map allows no more cells than fit the wakes, touches and light that were sensed, and that
   its chances add up to 1.
 - That each sentence of a turn's news is true, and that the screen shows the plankton that's sensed.
-- That the computer's squid catches a hunter that stays at its meal, after an alarm that it trusts
-  within seven cells. The proofs say that its choices are fair and legal, and not that they're good.
+- That the computer's squid, with full energy and within seven cells of an alarm that it trusts,
+  catches the hunter if both the hunter and the jellyfish keep still. That's tried in a sample of
+  seas, where an unwounded jellyfish flashes straight after the first bite, and dawn isn't near. A
+  hunter can win by following a jellyfish that swims, most of all when the squid is tired. The proofs
+  say that the squid's choices are fair and legal, and not that they're good.
 - That legal orders are accepted, the exact cost of a dash, and which of two neighboring
   bearings a wake is given.
 - That the computer's squid stays away once its trust is gone, that each role wins its share of

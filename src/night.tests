@@ -158,7 +158,7 @@ fn set_the_table(edit night: Night, squid: Cell) {
   }
 }
 
-// The jellyfish flashes once, the hunter stays at its meal, and the computer plays the squid.
+// The jellyfish flashes once, it and the hunter keep still, and the computer plays the squid.
 fn cry_for_help(edit night: Night) {
   night.advance(acts(:flash))
   while night.ending() is none { night.advance(acts(squid: night.choose(:squid))) }
@@ -172,7 +172,9 @@ test "a squid that's close to an honest alarm goes for the hunter" {
   expect night.ending() == :hunter_eaten
 }
 
-test "a hunter that stays at its meal is caught, from wherever the squid trusts the alarm" {
+// The jellyfish is unwounded, and flashes straight after the first bite, with time left before
+// dawn. This says nothing of a hunter that follows a jellyfish that swims, or of a tired squid.
+test "a rested, trusting squid within seven cells catches a still hunter at a still jellyfish" {
   set_time_limit(120s)
   distance = each(1..=7)
   var alarms = 0
@@ -184,6 +186,7 @@ test "a hunter that stays at its meal is caught, from wherever the squid trusts 
     set_the_table(edit night, rng.choice(ring) else panic("the sea is wide enough"))
     if night.ending() is not none or night.past.size > sea.dawn - 4 { continue }
 
+    expect night.now.truth.bodies.squid.energy == 8 and night.now.truth.bites == 1
     cry_for_help(edit night)
     expect night.ending() == :hunter_eaten
     alarms += 1

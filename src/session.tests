@@ -259,6 +259,24 @@ test "the help says whose figure is from dusk, in its part on trust" {
   )
 }
 
+test "a hunter can win by following a jellyfish that swims, from nearer if the squid is tired" {
+  (seed, lines, last_turn, distance, energy) = each<(Int, List<Str>, Int, Int, Int)>(
+    (930, List.filled(5, "auto") + ["i3", "w", "i4", "i5"], 9, 7, 8),
+    (4945, List.filled(8, "auto") + ["d3", "w", "d4", "e4"], 12, 3, 0),
+  )
+
+  var session = playing("hunter", seed), answer = ""
+  for line in lines { answer = session.respond(line) }
+  expect answer.ends_with("You win!") and session.night().past.size == last_turn
+
+  // The alarm came with the second bite, and the squid trusted it.
+  alarm = session.night().frame(last_turn - 3)
+  site = alarm.truth.flash else panic("there was a flash")
+  squid = alarm.truth.bodies.squid
+  expect squid.place.distance(site) == distance and squid.energy == energy
+  expect alarm.truth.bites == 2 and alarm.trust().range() >= distance
+}
+
 test "an empty line repeats the last order, until it can't be paid for" {
   var session = playing("jellyfish")
   expect session.respond("flash").contains("energy 3/28")
