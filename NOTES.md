@@ -47,8 +47,8 @@ The game's `help` gives the numbers for moving, sensing, trust, wounds and point
 - Alarms that are judged in the same turn are added up before trust is held to its range.
 - If the squid reaches a flash that showed the hunter, and doesn't sense it there, trust doesn't
   change. Nor does it for an alarm that's still open when the night ends or is given up.
-- The computer's squid keeps answering an alarm for five turns after the flash, unless it finds it
-  false. Reaching the spot doesn't end the hunt.
+- The computer's squid keeps answering an alarm for six turns after the flash, unless it finds it
+  false. Reaching the spot doesn't end the hunt. Arriving in the sixth is too late to change its trust.
 - The computer's squid ignores an alarm beyond its trust, even one that shows the hunter close by,
   but always chases a wake that it feels for itself.
 - The shades `█`, `▓`, `▒` and `░` begin at chances of 25%, 8%, 2.5% and 0.8%. Any smaller chance above

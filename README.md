@@ -24,7 +24,8 @@ the others are likely to be, and when the night is over you can step through all
 | `help`, `map`, `reveal`, `quit` | read the full rules, look again, give up the night, or leave |
 
 The status line under the maps ends with the squid's trust, from 0 to 5. The squid swims four cells
-to an alarm for each point.
+to an alarm for each point. The computer's squid answers an alarm for six turns after the flash,
+unless it finds it false, but arriving in the sixth is too late to change its trust.
 
     Turn 4 of 40  |  you are at h5  |  energy 10/28  |  bites 0/5  |  trust 4/5
 
@@ -162,6 +163,7 @@ Reading the file or copying it is cheating that the game doesn't stop.
   seas, where an unwounded jellyfish flashes straight after the first bite, and dawn isn't near. A
   hunter can win by following a jellyfish that swims, most of all when the squid is tired. The proofs
   say that the squid's choices are fair and legal, and not that they're good.
+- That the computer's squid answers an alarm for six turns, and not for five or seven.
 - That legal orders are accepted, the exact cost of a dash, and which of two neighboring
   bearings a wake is given.
 - That the computer's squid stays away once its trust is gone, that each role wins its share of

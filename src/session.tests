@@ -277,6 +277,18 @@ test "a hunter can win by following a jellyfish that swims, from nearer if the s
   expect alarm.truth.bites == 2 and alarm.trust().range() >= distance
 }
 
+test "a squid that arrives in the sixth turn after a flash never finds out, and turns back" {
+  var session = playing("jellyfish", 58)
+  for line in ["f"] + List.filled(8, "w") { _ = session.respond(line) }
+  expect session.respond("reveal")
+    .contains("The squid never found out.\nThe squid's trust stayed at 4 out of 5.")
+  expect session.respond("log").contains("""
+       6  waits at r4     swims to g3     swims to r6     0      4
+       7  waits at r4     swims to h3     swims to r5     0      4
+       8  waits at r4     waits at h3     swims to r6     0      4
+    """)
+}
+
 test "an empty line repeats the last order, until it can't be paid for" {
   var session = playing("jellyfish")
   expect session.respond("flash").contains("energy 3/28")

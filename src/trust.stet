@@ -25,8 +25,9 @@ pub fn Trust.new(level: Level = first_level) -> Trust { Trust { level } }
 // How far the squid will swim for an alarm.
 pub fn Trust.range(self) -> Int { @level * cells_per_level }
 
-// The alarms that the squid is willing to answer from this place in this turn, oldest first. It
-// judges an alarm before it has caught the hunter, so only a false one stops calling early.
+// The alarms that the squid is willing to answer from this place once this turn is over, oldest
+// first. So an alarm calls for six turns after its flash, one more than it can be judged in. The
+// squid judges an alarm before it has caught the hunter, so only a false one stops calling early.
 pub fn Trust.calls(self, place: Cell, turn: Turn) -> List<Alarm> {
   claim if @level == 0 { result.is_empty() }
   claim every alarm in result { place.distance(alarm.site) <= 4 * @level }
