@@ -62,6 +62,15 @@ spec fn Game.has_noted(self, before: Game, move: Move) -> Bool {
     and current.history.moves == earlier.history.moves + [move]
 }
 
+// The night that's over is the one with this number, in the season with this seed and role.
+spec fn Game.has_just_finished(self, seed: Int, role: Role, number: Int) -> Bool {
+  @stage is :revealed(_)
+    and @season is some(current)
+    and seed == current.history.seed
+    and role == @player
+    and number == current.results.size
+}
+
 pub fn Session.new(seed: Int) -> Session { Session { rng: random.new(seed) } }
 
 pub fn Session.for_season(seed: Int) -> Session {
@@ -184,6 +193,12 @@ fn Game.respond_in_the_dark(edit self, words: [Str], last_choice: Choice?) -> Te
   claim if @stage is :revealed(_) { @night.ending() is not none or words is ["reveal"] }
   claim if @stage is :in_the_dark(_) { @night.ending() is none }
   claim identical(@night.now, old @night.now) or (Game.take_turn called and Night.play called)
+  claim Game.take_turn called or identical(@night, old @night)
+  claim every rival.night_in(seed, role, number) returned _ {
+    @has_just_finished(seed, role, number)
+  }
+
+  claim @player == old @player and @has_kept_score(old self) and @is_scored_rightly()
 
   match words {
     [] => @take_turn(last_choice else return "There's no order to repeat yet.")
@@ -307,12 +322,7 @@ pub fn Session.respond(edit self, line: Str) -> Text uses nothing {
   // The only night of the rival's that's ever played or shown is in a sea that the player has just
   // finished.
   claim every rival.night_in(seed, role, number) returned _ {
-    @game is some(game)
-      and game.stage is :revealed(_)
-      and game.season is some(current)
-      and seed == current.history.seed
-      and role == game.player
-      and number == current.results.size
+    @game is some(game) and game.has_just_finished(seed, role, number)
   }
 
   // The dark lifts only when the night ends or is given up, and falls again only on a new night.
