@@ -216,6 +216,18 @@ test "a kill, a power cut or a failing disk leaves the season before a move or a
   })
 }
 
+test "so does a fault in a season's first save, or in a turn's" with scenarios {
+  set_time_limit(120s)
+  with_game(() => {
+    if each(false, true) {
+      check_all_or_nothing("jellyfish --seed 27 --season s", reads: ["--season s"])
+    } else {
+      _ = run_command("jellyfish --seed 27 --season s")
+      check_all_or_nothing("--season s", input: "w\n", reads: ["--season s"])
+    }
+  })
+}
+
 // Starts the game, and leaves it waiting for a line.
 fn open_window(command: Str) -> HostProcess {
   window = start_command(command)
