@@ -3,6 +3,7 @@ import ./creatures { Action, Body, Role, Trio, trio }
 import ./mind { Mind }
 import ./sea { Cell }
 import ./senses
+import ./session { Session }
 import ./trust
 import ./world { World }
 
@@ -54,4 +55,23 @@ pub fn mind_after(
   }
 
   known
+}
+
+// A session that has been given this answer to its first question, which is for a role.
+pub fn playing(role: Str, seed: Int = 1) -> Session {
+  var played = Session.new(seed)
+  _ = played.respond(role)
+  played
+}
+
+// Types these lines, and returns the answer to the last.
+pub fn say(edit played: Session, lines: [Str]) -> Text {
+  var answer = ""
+  for line in lines { answer = played.respond(line) }
+  answer
+}
+
+// The season as it would be if it were stopped now and resumed, and what it would show first.
+pub fn resumed(played: Session) -> (Session, Text) {
+  session.resume(played.history() else panic("no season has begun")) else panic("it doesn't resume")
 }

@@ -1,12 +1,6 @@
 // These tests play seasons through a session, a line at a time.
+import ./helpers { resumed, say }
 import ./session { Session }
-
-// The answer to the last of these lines.
-fn say(edit played: Session, lines: [Str]) -> Text {
-  var answer = ""
-  for line in lines { answer = played.respond(line) }
-  answer
-}
 
 // Plays `auto` until the night is over, and returns the number of turns and the last answer.
 fn play_out(edit played: Session) -> (Int, Text) {
@@ -164,10 +158,6 @@ test "until it's wounded, a season has the seas and dice of the same seed outsid
     for _ in 0..2 { expect played.respond("auto") == plain.respond("auto") }
     expect played.respond("reveal").starts_with(plain.respond("reveal"))
   }
-}
-
-fn resumed(played: Session) -> (Session, Text) {
-  session.resume(played.history() else panic("no season has begun")) else panic("it doesn't resume")
 }
 
 test "a resumed season shows the latest screen, and Enter repeats the last order" {

@@ -1,17 +1,15 @@
 import ./chart { Chart }
-import ./helpers
+import ./helpers { playing, resumed, say }
 import ./sea
 import ./world { World }
-
-fn playing(role: Str, seed: Int = 1) -> Session {
-  var session = Session.new(seed)
-  _ = session.respond(role)
-  session
-}
 
 fn Session.night(self) -> read Night {
   game = @game else panic("no night has begun")
   game.night
+}
+
+fn status_in(answer: Str) -> Text {
+  answer.lines().first_where(line => line.contains("you are at")) else panic("no status line")
 }
 
 test "a role is chosen by its name or its letter, in any case" {
@@ -39,13 +37,6 @@ test "a jellyfish that starts on plankton is shown it" {
   var session = playing("jellyfish", 16)
   expect session.night().now.truth.footing(:jellyfish).is_on_plankton
   expect session.respond("map").contains("J*")
-}
-
-// The answer to the last of these lines, for the jellyfish in sea 16.
-fn answer_in_sea_16(lines: [Str]) -> Text {
-  var session = playing("jellyfish", 16), answer = ""
-  for line in lines { answer = session.respond(line) }
-  answer
 }
 
 test "the legend explains a faint chance and none, at dusk and in the help" {
@@ -78,13 +69,15 @@ test "no chance is faint at dusk" {
 }
 
 test "a faint chance doesn't look like clear water" {
-  hunter = picture.read_maps(answer_in_sea_16(["g", "g", "u"]))[0]
+  var session = playing("jellyfish", 16)
+  hunter = picture.read_maps(say(edit session, ["g", "g", "u"]))[0]
   expect hunter[0] == "▒▒*▓▒▒....*...· ..........░░░░....░░"
   expect hunter[1] == "░░▒▒░░░░....· · · ....░░░░▒▒▒▒░░░░▒▒"
 }
 
 test "the replay shows a faint chance under the hunter, and none of the squid there" {
-  answer = answer_in_sea_16(["g", "g", "u", "reveal"])
+  var session = playing("jellyfish", 16)
+  answer = say(edit session, ["g", "g", "u", "reveal"])
   expect answer.lines()[2].starts_with("  Its map of the hunter (<1%)")
   maps = picture.read_maps(answer)
   expect maps[0][1] == "░░▒▒░░░░..H.· · · ....░░░░▒▒▒▒░░░░▒▒"
@@ -92,7 +85,8 @@ test "the replay shows a faint chance under the hunter, and none of the squid th
 }
 
 test "a flash leaves no faint chance of a hunter that it shows, or of a squid in its light" {
-  answer = answer_in_sea_16(["g", "g", "u", "u", "r", "f"])
+  var session = playing("jellyfish", 16)
+  answer = say(edit session, ["g", "g", "u", "u", "r", "f"])
   expect answer.contains("The light shows the hunter at h3.")
   maps = picture.read_maps(answer)
   expect not maps[0].any(row => row.contains("."))
@@ -100,7 +94,8 @@ test "a flash leaves no faint chance of a hunter that it shows, or of a squid in
 }
 
 test "after a long wait, only the cells in touch are ruled out" {
-  maps = picture.read_maps(answer_in_sea_16(["wait"; 12]))
+  var session = playing("jellyfish", 16)
+  maps = picture.read_maps(say(edit session, ["wait"; 12]))
   expect maps[0][5] == "........*...· J*· ..........░░......"
   drawn = maps[each(0, 1)]
   unshaded = sea.cells.filter(cell => not picture.is_shaded(drawn, cell))
@@ -143,39 +138,32 @@ test "a cell with no shade is one that's ruled out, in the dark and in the repla
   }
 }
 
-// The status line in the answer to the last of these lines.
-fn Session.status_after(edit self, lines: [Str]) -> Text {
-  var answer = ""
-  for line in lines { answer = @respond(line) }
-  answer.lines().first_where(line => line.contains("you are at")) else panic("no status line")
-}
-
 test "the squid's trust is on the status line at dusk, after map and after a turn" {
   var session = Session.new(27)
   status = "Turn 1 of 40  |  you are at r4  |  energy 6/28  |  bites 0/5  |  trust 4/5"
   expect session.respond("jellyfish").ends_with("\n{status}")
-  expect session.status_after(["map"]) == status
+  expect status_in(say(edit session, ["map"])) == status
 
   session = playing("hunter", 27)
-  expect session.status_after(["dd"])
+  expect status_in(say(edit session, ["dd"]))
     == "Turn 2 of 40  |  you are at f5  |  energy 4/6  |  bites 0/5  |  trust 4/5"
 }
 
 test "the squid sees its trust rise, and the next nights show that to the other two" {
   var session = playing("squid", 27)
-  expect session.status_after(["auto"; 15])
+  expect status_in(say(edit session, ["auto"; 15]))
     == "Turn 16 of 40  |  you are at m5  |  energy 4/8  |  trust 5/5"
-  expect session.status_after(["auto", "auto", "jellyfish"])
+  expect status_in(say(edit session, ["auto", "auto", "jellyfish"]))
     == "Turn 1 of 40  |  you are at c6  |  energy 6/28  |  bites 0/5  |  trust 5/5"
-  expect session.status_after(["reveal", "hunter"])
+  expect status_in(say(edit session, ["reveal", "hunter"]))
     == "Turn 1 of 40  |  you are at j1  |  energy 6/6  |  bites 0/5  |  trust 5/5"
 }
 
 test "a trust of nothing is shown too" {
   var session = playing("squid", 9)
-  for _ in 0..40 { _ = session.respond("auto") }
+  _ = say(edit session, ["auto"; 40])
   expect session.night().ending() == :dawn
-  expect session.status_after(["jellyfish", "w"])
+  expect status_in(say(edit session, ["jellyfish", "w"]))
     == "Turn 2 of 40  |  you are at c6  |  energy 6/28  |  bites 0/5  |  trust 0/5"
 }
 
@@ -188,38 +176,34 @@ test "the other two are shown the trust from dusk all night, even on resuming" {
 
   var session = Session.for_season(27)
   _ = session.respond(role)
-  status = session.status_after(lines)
+  status = status_in(say(edit session, lines))
   expect session.night().now.trust().level == level and status.ends_with("  |  trust was 4/5")
-  expect session.status_after(["map"]) == status
+  expect status_in(say(edit session, ["map"])) == status
 
-  history = session.history() else panic("it's a season")
-  (_, shown) = resume(history) else panic("it doesn't resume")
-  expect shown.lines().has(status)
-  expect session.status_after(["reveal", "again"]).ends_with("  |  trust {level}/5")
+  expect resumed(session).1.lines().has(status)
+  expect status_in(say(edit session, ["reveal", "again"])).ends_with("  |  trust {level}/5")
 }
 
 test "from its first flash, the jellyfish is told what trust was, until the next night" {
   var session = playing("jellyfish", 27)
-  expect session.status_after(["f"])
+  expect status_in(say(edit session, ["f"]))
     == "Turn 2 of 40  |  you are at r4  |  energy 3/28  |  bites 0/5  |  trust was 4/5"
-  expect session.status_after(["f", "w", "w", "w", "w", "w"])
+  expect status_in(say(edit session, ["f", "w", "w", "w", "w", "w"]))
     == "Turn 8 of 40  |  you are at r4  |  energy 0/28  |  bites 0/5  |  trust was 4/5"
-  expect session.status_after(["reveal", "again"])
+  expect status_in(say(edit session, ["reveal", "again"]))
     == "Turn 1 of 40  |  you are at c6  |  energy 6/28  |  bites 0/5  |  trust 0/5"
 }
 
 test "so is the hunter, from the screen that shows the flash, after map and on resuming" {
   var session = Session.for_season(1885)
-  expect session.status_after(["hunter", "auto", "auto", "auto", "auto"])
+  expect status_in(say(edit session, ["hunter", "auto", "auto", "auto", "auto"]))
     == "Turn 5 of 40  |  you are at l4  |  energy 6/6  |  bites 0/5  |  trust 4/5"
 
   status = "Turn 6 of 40  |  you are at k4  |  energy 6/6  |  bites 0/5  |  trust was 4/5"
   expect session.respond("auto").contains("\n{status}\nA wheel of blue light bursts out at p5!")
-  expect session.status_after(["map"]) == status
+  expect status_in(say(edit session, ["map"])) == status
 
-  history = session.history() else panic("it's a season")
-  (_, shown) = resume(history) else panic("it doesn't resume")
-  expect shown.lines().has(status)
+  expect resumed(session).1.lines().has(status)
 }
 
 test "whatever is played, the status line is true of the squid's trust, and fits" (
@@ -265,9 +249,8 @@ test "a hunter can win by following a jellyfish that swims, from nearer if the s
     (4945, List.filled(8, "auto") + ["d3", "w", "d4", "e4"], 12, 3, 0),
   )
 
-  var session = playing("hunter", seed), answer = ""
-  for line in lines { answer = session.respond(line) }
-  expect answer.ends_with("You win!") and session.night().past.size == last_turn
+  var session = playing("hunter", seed)
+  expect say(edit session, lines).ends_with("You win!") and session.night().past.size == last_turn
 
   // The alarm came with the second bite, and the squid trusted it.
   alarm = session.night().frame(last_turn - 3)
@@ -279,7 +262,7 @@ test "a hunter can win by following a jellyfish that swims, from nearer if the s
 
 test "a squid that arrives in the sixth turn after a flash never finds out, and turns back" {
   var session = playing("jellyfish", 58)
-  for line in ["f"] + List.filled(8, "w") { _ = session.respond(line) }
+  _ = say(edit session, ["f"] + List.filled(8, "w"))
   expect session.respond("reveal")
     .contains("The squid never found out.\nThe squid's trust stayed at 4 out of 5.")
   expect session.respond("log").contains("""
@@ -314,7 +297,7 @@ test "the other minds stay hidden until the night is over, and then no more turn
 
 test "an empty line steps through the night from dusk, and a number jumps" {
   var session = playing("squid")
-  for line in ["wait", "wait", "reveal"] { _ = session.respond(line) }
+  _ = say(edit session, ["wait", "wait", "reveal"])
   for (line, turn) in [("", 0), ("", 1), ("", 2), ("", 0), ("2", 2), ("1", 1), ("", 2)] {
     expect session.respond(line) == "\n{review.maps(session.night(), turn)}"
   }
@@ -323,7 +306,7 @@ test "an empty line steps through the night from dusk, and a number jumps" {
 test "the next night is a new sea, in any role, and the squid remembers" {
   var session = playing("jellyfish")
   first_sea = session.night().now.truth.plankton
-  for line in ["flash", "wait", "wait", "wait", "wait", "reveal"] { _ = session.respond(line) }
+  _ = say(edit session, ["flash", "wait", "wait", "wait", "wait", "reveal"])
   expect session.night().now.trust().level == 2
 
   (line, role) = each(("again", Role.jellyfish), ("again h", Role.hunter), ("squid", Role.squid))
@@ -445,10 +428,10 @@ test "a season that's stopped at any line answers as one that never was" {
     if history != before { latest = answer }
     if not rng.chance(0.25) { continue }
 
-    (resumed, shown) = resume(history) else panic("it doesn't resume")
+    (later, shown) = resumed(stopped)
     number = 1 + history.moves.count(move => move == :next_night)
     expect shown.starts_with("\nNight {number} of 5.\n") and shown.ends_with(latest)
-    stopped = resumed
+    stopped = later
     stops += 1
 
     // The replay starts over, so that Enter shows dusk.
