@@ -7,6 +7,28 @@ import server/scenarios {
 
 fn with_game(scene: fn()) { scenarios.run(main, autostart: false, scene) }
 
+// Waits until the window asks for a line or exits, and returns what it has printed from `start` on.
+fn printed_until_it_stops(window: HostProcess, start: Int) -> Text {
+  expect becomes_true(1s, () => window.stdout()[start..].contains("?") or window.exit_code() == 2)
+  window.stdout()[start..]
+}
+
+// Starts the game, and leaves it waiting for a line. Returns none if it exits instead.
+fn try_window(command: Str) -> HostProcess? {
+  window = start_command(command)
+  _ = printed_until_it_stops(window, 0)
+  if window.exit_code() is none { window } else { none }
+}
+
+fn open_window(command: Str) -> HostProcess { try_window(command) else panic("the game exited") }
+
+// Types a line, and returns what's printed before the window asks for the next or exits.
+fn answer_in(window: HostProcess, line: Str) -> Text {
+  start = window.stdout().size
+  window.type_text("{line}\n")
+  printed_until_it_stops(window, start)
+}
+
 test "the same seed and orders give the same game" with scenarios {
   with_game(() => {
     first = run_command("squid --seed 7", input: "u\nwait\nquit\n")
@@ -228,21 +250,6 @@ test "so does a fault in a season's first save, or in a turn's" with scenarios {
   })
 }
 
-// Starts the game, and leaves it waiting for a line.
-fn open_window(command: Str) -> HostProcess {
-  window = start_command(command)
-  expect becomes_true(1s, () => window.stdout().contains("?"))
-  window
-}
-
-// Types a line, and returns what's printed before the window asks for the next or exits.
-fn answer_in(window: HostProcess, line: Str) -> Text {
-  start = window.stdout().size
-  window.type_text("{line}\n")
-  expect becomes_true(1s, () => window.stdout()[start..].contains("?") or window.exit_code() == 2)
-  window.stdout()[start..]
-}
-
 const changed = "jellyfish: the season's file has changed, so that move wasn't saved\n"
 
 // The window shows nothing of this move, says why, and exits.
@@ -297,9 +304,8 @@ data Window { process: HostProcess, known: List<u8>? }
 
 // Returns none if the file isn't a season.
 fn window_on_season() -> Window? {
-  process = start_command("jellyfish --seed 27 --season s")
-  expect becomes_true(1s, () => process.stdout().contains("?") or process.exit_code() == 2)
-  if process.exit_code() is none { Window { process, known: read_file_bytes("s") } } else { none }
+  process = try try_window("jellyfish --seed 27 --season s")
+  Window { process, known: read_file_bytes("s") }
 }
 
 // Returns none once the window has exited.

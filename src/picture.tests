@@ -61,8 +61,14 @@ pub fn read_maps(printed: Str) -> List<List<Text>> {
   found
 }
 
+// The two characters of a cell, in a map that was read back.
+pub fn marks_at(rows: [Text], cell: Cell) -> (Char, Char) {
+  row = rows[cell.row].char_list()
+  (row[2 * cell.column], row[2 * cell.column + 1])
+}
+
 pub fn is_shaded(rows: [Text], cell: Cell) -> Bool {
-  rows[cell.row].char_list()[2 * cell.column + 1] is '.' | '░' | '▒' | '▓' | '█'
+  marks_at(rows, cell).1 is '.' | '░' | '▒' | '▓' | '█'
 }
 
 test "creatures that share a cell share its two characters" {

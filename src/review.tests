@@ -25,22 +25,13 @@ test "the maps are the ones that each mind held then, under the true positions" 
   played = cried_wolf(3)
   turn = each(0..=4)
   frame = played.frame(turn)
-  sections = maps(played, turn).split_text("\n\n").list()
-  for index, role in Role.all {
-    // Below its three lines of headings, a section is the rows and the layers' names.
-    rows = sections[index].lines()[3..]
-      .filter(line => not line.contains("~"))
-      .map(line => line.char_list())
-    for panel, chart in frame.minds.of(role).charts {
-      for cell in sea.cells {
-        row = rows[cell.row]
-        at = 2 + 39 * panel + 2 * cell.column
-        is_shaded = row.get(at + 1) is some('░' | '▒' | '▓' | '█')
-        expect is_shaded == (chart.chance(cell) >= 0.008)
-        expect (row.get(at + 1) == '.') == (0.0 < chart.chance(cell) < 0.008)
-        expect (row[at] is 'J' | 'H' | 'S')
-          == Role.all.any(other => frame.truth.place(other) == cell)
-      }
+  drawn = picture.read_maps(maps(played, turn))
+  for index, chart in Role.all.flat_map(role => frame.minds.of(role).charts) {
+    for cell in sea.cells {
+      (mark, shade) = picture.marks_at(drawn[index], cell)
+      expect (shade is '░' | '▒' | '▓' | '█') == (chart.chance(cell) >= 0.008)
+      expect (shade == '.') == (0.0 < chart.chance(cell) < 0.008)
+      expect (mark is 'J' | 'H' | 'S') == Role.all.any(other => frame.truth.place(other) == cell)
     }
   }
 }

@@ -81,7 +81,7 @@ test "the replay shows a faint chance under the hunter, and none of the squid th
   expect answer.lines()[2].starts_with("  Its map of the hunter (<1%)")
   maps = picture.read_maps(answer)
   expect maps[0][1] == "░░▒▒░░░░..H.· · · ....░░░░▒▒▒▒░░░░▒▒"
-  expect maps[1][1].char_list()[10..12] == ['H', ' ']
+  expect picture.marks_at(maps[1], helpers.at("f2")) == ('H', ' ')
 }
 
 test "a flash leaves no faint chance of a hunter that it shows, or of a squid in its light" {
@@ -108,8 +108,7 @@ fn expect_shades(printed: Str, charts: [Chart], truth: World) {
   expect maps.size == charts.size
   for index, held in charts {
     for cell in sea.cells {
-      marks = maps[index][cell.row].char_list()
-      if marks[2 * cell.column + 1] is 'H' | 'S' {
+      if picture.marks_at(maps[index], cell).1 is 'H' | 'S' {
         expect Role.all.count(role => truth.place(role) == cell) > 1
         continue
       }

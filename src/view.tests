@@ -151,13 +151,6 @@ test "the player is shown whoever is lit or touched where it really is, and nobo
   expect others_shown >= 20
 }
 
-// Whether either map on a screen has plankton in this cell.
-fn shows_plankton(drawn: Str, cell: Cell) -> Bool {
-  row = drawn.lines().first_where(line => line.starts_with("{cell.row + 1} ")) else panic("no row")
-  marks = row.char_list()
-  [2, 3, 41, 42].any(start => marks.get(start + 2 * cell.column) == '*')
-}
-
 test "the player is shown just the plankton that's there, at dusk and by touch or light" {
   role = each(Role.all)
   var occupied_blooms = 0
@@ -166,7 +159,7 @@ test "the player is shown just the plankton that's there, at dusk and by touch o
     var played = night.at_dusk(edit rng, 4)
     while played.ending() is none {
       truth = played.now.truth
-      drawn = screen(played.now.minds.of(role))
+      drawn = picture.read_maps(screen(played.now.minds.of(role)))
       for cell in sea.cells {
         is_lit = truth.flash is some(site) and site.distance(cell) <= 3
         is_sensed = truth.turn == 0 or is_lit or cell.distance(truth.place(role)) <= 1
@@ -174,7 +167,7 @@ test "the player is shown just the plankton that's there, at dusk and by touch o
         if not is_sensed or creatures_here > 1 { continue }  // Two letters fill a cell.
 
         is_bloom = truth.plankton[cell.index()] > 0
-        expect shows_plankton(drawn, cell) == is_bloom
+        expect drawn.any(rows => picture.marks_at(rows, cell) is ('*', _) | (_, '*')) == is_bloom
         if is_bloom and creatures_here == 1 { occupied_blooms += 1 }
       }
 
