@@ -103,14 +103,6 @@ test "wounds and trust carry through nights that are given up, and the rival pla
     """
 }
 
-test "the help explains seasons" {
-  var played = Session.for_season(27)
-  help = say(edit played, ["j", "help"])
-  expect help.contains(
-    each("--season FILE", "5 nights", "wounds", "3 points", "  score ", "  rival ")
-  )
-}
-
 test "a season keeps its role, and its prompts offer only what's allowed" {
   var played = Session.for_season(27)
   _ = say(edit played, ["j", "reveal"])

@@ -1,9 +1,10 @@
 import random
 import ./creatures { Action, Trio }
-import ./helpers { acts, at, mind_after, staged, to }
+import ./helpers { acts, at, mind_after, playing, resumed, say, staged, to }
 import ./night
 import ./sea { Cell }
 import ./senses
+import ./session { Session, night_of }
 import ./world { World }
 
 fn last_news(role: Role, start: World, turns: [Trio<Action>]) -> Text {
@@ -112,6 +113,101 @@ test "the screen doesn't give away that the squid has come to an alarm unfelt" {
   (a, b) = (mind_after(role, start, judged), mind_after(role, start, ignored))
   expect a.latest == b.latest
   expect screen(a) == screen(b) and status(a).ends_with("trust was 3/5")
+}
+
+fn status_in(answer: Str) -> Text {
+  answer.lines().first_where(line => line.contains("you are at")) else panic("no status line")
+}
+
+test "the squid's trust is on the status line at dusk, after map and after a turn" {
+  var session = Session.new(27)
+  status = "Turn 1 of 40  |  you are at r4  |  energy 6/28  |  bites 0/5  |  trust 4/5"
+  expect session.respond("jellyfish").ends_with("\n{status}")
+  expect status_in(say(edit session, ["map"])) == status
+
+  session = playing("hunter", 27)
+  expect status_in(say(edit session, ["dd"]))
+    == "Turn 2 of 40  |  you are at f5  |  energy 4/6  |  bites 0/5  |  trust 4/5"
+}
+
+test "the squid sees its trust rise, and the next nights show that to the other two" {
+  var session = playing("squid", 27)
+  expect status_in(say(edit session, ["auto"; 15]))
+    == "Turn 16 of 40  |  you are at m5  |  energy 4/8  |  trust 5/5"
+  expect status_in(say(edit session, ["auto", "auto", "jellyfish"]))
+    == "Turn 1 of 40  |  you are at c6  |  energy 6/28  |  bites 0/5  |  trust 5/5"
+  expect status_in(say(edit session, ["reveal", "hunter"]))
+    == "Turn 1 of 40  |  you are at j1  |  energy 6/6  |  bites 0/5  |  trust 5/5"
+}
+
+test "a trust of nothing is shown too" {
+  var session = playing("squid", 9)
+  _ = say(edit session, ["auto"; 40])
+  expect night_of(session).ending() == :dawn
+  expect status_in(say(edit session, ["jellyfish", "w"]))
+    == "Turn 2 of 40  |  you are at c6  |  energy 6/28  |  bites 0/5  |  trust 0/5"
+}
+
+test "the other two are shown the trust from dusk all night, even on resuming" {
+  (role, lines, level) = each<(Str, List<Str>, Int)>(
+    ("jellyfish", ["f", "w", "w", "w", "w"], 2),
+    ("jellyfish", List.filled(15, "auto"), 5),
+    ("hunter", List.filled(15, "auto"), 5),
+  )
+
+  var session = Session.for_season(27)
+  _ = session.respond(role)
+  status = status_in(say(edit session, lines))
+  expect night_of(session).now.trust().level == level and status.ends_with("  |  trust was 4/5")
+  expect status_in(say(edit session, ["map"])) == status
+
+  expect resumed(session).1.lines().has(status)
+  expect status_in(say(edit session, ["reveal", "again"])).ends_with("  |  trust {level}/5")
+}
+
+test "from its first flash, the jellyfish is told what trust was, until the next night" {
+  var session = playing("jellyfish", 27)
+  expect status_in(say(edit session, ["f"]))
+    == "Turn 2 of 40  |  you are at r4  |  energy 3/28  |  bites 0/5  |  trust was 4/5"
+  expect status_in(say(edit session, ["f", "w", "w", "w", "w", "w"]))
+    == "Turn 8 of 40  |  you are at r4  |  energy 0/28  |  bites 0/5  |  trust was 4/5"
+  expect status_in(say(edit session, ["reveal", "again"]))
+    == "Turn 1 of 40  |  you are at c6  |  energy 6/28  |  bites 0/5  |  trust 0/5"
+}
+
+test "so is the hunter, from the screen that shows the flash, after map and on resuming" {
+  var session = Session.for_season(1885)
+  expect status_in(say(edit session, ["hunter", "auto", "auto", "auto", "auto"]))
+    == "Turn 5 of 40  |  you are at l4  |  energy 6/6  |  bites 0/5  |  trust 4/5"
+
+  status = "Turn 6 of 40  |  you are at k4  |  energy 6/6  |  bites 0/5  |  trust was 4/5"
+  expect session.respond("auto").contains("\n{status}\nA wheel of blue light bursts out at p5!")
+  expect status_in(say(edit session, ["map"])) == status
+
+  expect resumed(session).1.lines().has(status)
+}
+
+test "whatever is played, the status line is true of the squid's trust, and fits" (
+  seed: u32,
+  role: Role,
+) {
+  set_time_limit(120s)
+  var rng = random.new(seed)
+  var played = night.at_dusk(edit rng, rng.between(0, 5))
+  at_dusk = played.now.trust().level
+  var has_flashed = false
+  while played.ending() is none {
+    line = status(played.now.minds.of(role))
+    expect line.char_count() <= 80
+    if has_flashed and role != :squid {
+      expect line.ends_with("  |  trust was {at_dusk}/5")
+    } else {
+      expect line.ends_with("  |  trust {played.now.trust().level}/5")
+    }
+
+    played.play(:jellyfish, helpers.random_act(played.now.truth, :jellyfish, edit rng))
+    if played.now.truth.flash is not none { has_flashed = true }
+  }
 }
 
 test "the player is shown whoever is lit or touched where it really is, and nobody else" {
