@@ -42,7 +42,7 @@ pub fn random_acts(now: World, edit rng: random.Rng) -> Trio<Action> {
 }
 
 // The mind that a creature has after these turns.
-pub fn mind_after(
+pub fn staged_mind(
   role: Role,
   start: World,
   turns: [Trio<Action>],

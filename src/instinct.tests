@@ -1,4 +1,4 @@
-import ./helpers { acts, mind_after, playing, say, staged, to }
+import ./helpers { acts, playing, say, staged, staged_mind, to }
 import ./session { night_of }
 
 // All that an instinct holds, in a form that tests can compare.
@@ -12,7 +12,7 @@ test "the squid answers an alarm for six turns after the flash, and then stays i
     + approach.map(name => acts(hunter: to(name)))
     + [acts(:flash)]
     + List.filled(turns_after_flash - 1, acts())
-  squid = mind_after(:squid, staged("j4", "a1", "o9"), turns)
+  squid = staged_mind(:squid, staged("j4", "a1", "o9"), turns)
   expect squid.trust?.alarms[0].showed_hunter == not approach.is_empty()
 
   (action, _) = Instinct.new(random.new(each(0..3))).choice(squid)

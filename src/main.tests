@@ -238,7 +238,8 @@ test "a kill, a power cut or a failing disk leaves the season before a move or a
   })
 }
 
-test "so does a fault in a season's first save, or in a turn's" with scenarios {
+test "a fault in a season's first save, or in a turn's, leaves it before the move or after it"
+    with scenarios {
   set_time_limit(120s)
   with_game(() => {
     if each(false, true) {

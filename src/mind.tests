@@ -1,23 +1,23 @@
 import random
 import ./creatures { Wake, trio }
-import ./helpers { acts, at, mind_after, staged, to }
+import ./helpers { acts, at, staged, staged_mind, to }
 import ./senses
 import ./world { World }
 
 test "a flash pins down whoever it shows, and clears the rest of its light" {
-  squid = mind_after(:squid, staged("h5", "c1", "o9"), [acts(:flash)])
+  squid = staged_mind(:squid, staged("h5", "c1", "o9"), [acts(:flash)])
   expect squid.chart(:jellyfish).chance(at("h5")) == 1.0
   expect squid.chart(:hunter).chance_within(3, at("h5")) == 0.0
 }
 
 test "certainty fades as fast as the subject could swim" {
-  squid = mind_after(:squid, staged("h5", "c1", "o9"), [acts(:flash), acts(), acts()])
+  squid = staged_mind(:squid, staged("h5", "c1", "o9"), [acts(:flash), acts(), acts()])
   expect sea.cells.filter(cell => squid.chart(:jellyfish).chance(cell) > 0.0) == at("h5").within(2)
 }
 
 test "a wake leaves only the cells on its bearing" {
   turns = [acts(to("j4"), to("d3")), acts(to("i4"), to("e3")), acts(to("i3"), to("f3"))]
-  hunter = mind_after(:hunter, staged("k4", "b3", "o9"), turns)
+  hunter = staged_mind(:hunter, staged("k4", "b3", "o9"), turns)
   for cell in sea.cells {
     if hunter.chart(:jellyfish).chance(cell) > 0.0 { expect at("f3").bearing(cell) == :right }
   }
@@ -25,16 +25,16 @@ test "a wake leaves only the cells on its bearing" {
 
 test "a trusting squid looks for the hunter near a flash" {
   start = staged("c4", "o1", "o9")
-  wary = mind_after(:squid, start, [acts(:flash)], 0).chart(:hunter)
-  trusting = mind_after(:squid, start, [acts(:flash)], 5).chart(:hunter)
+  wary = staged_mind(:squid, start, [acts(:flash)], 0).chart(:hunter)
+  trusting = staged_mind(:squid, start, [acts(:flash)], 5).chart(:hunter)
   expect trusting.chance_within(6, at("c4")) > 2.0 * wary.chance_within(6, at("c4"))
 }
 
 test "plankton that's eaten in the dark is still remembered" {
   var start = staged("h5", "a1", "o9")
   start.plankton[at("h5").index()] = 1
-  expect mind_after(:hunter, start, [acts(:graze)]).blooms() == [at("h5")]
-  expect mind_after(:hunter, start, [acts(:graze), acts(:flash)]).blooms().is_empty()
+  expect staged_mind(:hunter, start, [acts(:graze)]).blooms() == [at("h5")]
+  expect staged_mind(:hunter, start, [acts(:graze), acts(:flash)]).blooms().is_empty()
 }
 
 test "whatever the creatures do, no chart rules out the truth" {

@@ -215,7 +215,7 @@ test "a creature acts the same in two different seas, for as long as they feel t
   expect a.past.size >= 4
 }
 
-test "so does a computer creature in random seas, whatever the player does unfelt" {
+test "a computer creature acts the same in two random seas, whatever the player does unfelt" {
   role = each(Role.all)
   var compared = 0
   for seed in 0..20 {

@@ -1,4 +1,4 @@
-import ./helpers { at, mind_after, playing, say, staged }
+import ./helpers { at, playing, say, staged, staged_mind }
 import ./session { Session, night_of }
 import ./world { World }
 
@@ -75,7 +75,7 @@ pub fn is_shaded(rows: [Text], cell: Cell) -> Bool {
 
 test "creatures that share a cell share its two characters" {
   (jellyfish, squid, letters) = each(("e5", "o9", "JH"), ("a4", "e5", "HS"), ("e5", "e5", "HS"))
-  known = mind_after(:squid, staged("e5", "n1", "o9"), [])
+  known = staged_mind(:squid, staged("e5", "n1", "o9"), [])
   shown: Trio<Cell?> = Trio { jellyfish: at(jellyfish), hunter: at("e5"), squid: at(squid) }
   expect draw_cell(known, known.chart(:hunter), shown, at("e5")) == letters
 }

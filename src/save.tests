@@ -26,8 +26,8 @@ test "a history reads back as it was" (history: History) {
   expect decode(encode(history)) == history
 }
 
-test "a season that was saved before trust was on every status line resumes where it was left" {
-  // That program wrote this for `jellyfish --seed 16`, after g, g and u.
+test "a season that an early version saved resumes where it was left" {
+  // That version wrote this for `jellyfish --seed 16`, after g, g and u.
   Fs.files["s"] = codec.from_hex(
     "833407e63de9ec63c13143c1bb63c1c168c0c040c13143c1bb63c1c168c0c040"
       + "c13143c1bb63c2019d0020c0f56910845ea971"

@@ -123,12 +123,16 @@ test "whatever is typed, the game goes on and fits in 80 columns" (
 
 type FewLines = List<Line> where it.size <= 64
 
-test "so does a season" (seed: Int, role: Role, lines: FewLines) {
+test "whatever is typed, a season goes on and fits in 80 columns" (
+  seed: Int,
+  role: Role,
+  lines: FewLines,
+) {
   set_time_limit(120s)
   expect_80_columns(Session.for_season(seed), role, lines.map(line => "{line.text()}"))
 }
 
-test "so does a season's end, and all that's typed after it, with the longest seed" {
+test "a season's end, and all that's typed after it, fits in 80 columns with the longest seed" {
   set_time_limit(120s)
   nights = "reveal again ".repeat(5).words().map(word => "{word}")
   afterward = Typed.all.map(typed => "{typed.line}")

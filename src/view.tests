@@ -1,6 +1,6 @@
 import random
 import ./creatures { Action, Trio }
-import ./helpers { acts, at, mind_after, playing, resumed, say, staged, to }
+import ./helpers { acts, at, playing, resumed, say, staged, staged_mind, to }
 import ./night
 import ./sea { Cell }
 import ./senses
@@ -8,13 +8,13 @@ import ./session { Session, night_of }
 import ./world { World }
 
 fn last_news(role: Role, start: World, turns: [Trio<Action>]) -> Text {
-  news(mind_after(role, start, turns[..turns.size - 1]), mind_after(role, start, turns))
+  news(staged_mind(role, start, turns[..turns.size - 1]), staged_mind(role, start, turns))
 }
 
 test "the maps show the light, the plankton and the odds, and not the hidden hunter" {
   var start = staged("e5", "n1", "o9")
   start.plankton[at("c5").index()] = 2
-  expect maps(mind_after(:squid, start, [acts(:flash)])) == """
+  expect maps(staged_mind(:squid, start, [acts(:flash)])) == """
       Where the jellyfish may be             Where the hunter may be
       a b c d e f g h i j k l m n o p q r    a b c d e f g h i j k l m n o p q r
       ~~ twilight ~~~~~~~~~~~~~~~~~~~~~~~~   ~~ twilight ~~~~~~~~~~~~~~~~~~~~~~~~
@@ -81,18 +81,18 @@ test "the squid isn't told that a hunter has gone, when it's only keeping still"
 
 test "everyone's status line ends with the squid's trust" {
   start = staged("e5", "n1", "o9")
-  expect status(mind_after(:squid, start, []))
+  expect status(staged_mind(:squid, start, []))
     == "Turn 1 of 40  |  you are at o9  |  energy 8/8  |  trust 3/5"
-  expect status(mind_after(:jellyfish, start, []))
+  expect status(staged_mind(:jellyfish, start, []))
     == "Turn 1 of 40  |  you are at e5  |  energy 6/28  |  bites 0/5  |  trust 3/5"
-  expect status(mind_after(:hunter, start, []))
+  expect status(staged_mind(:hunter, start, []))
     == "Turn 1 of 40  |  you are at n1  |  energy 6/6  |  bites 0/5  |  trust 3/5"
 }
 
 test "the longest status line fits in 80 columns" {
   var late = World { ..staged("e5", "n1", "o9"), turn: 38 }
   late.bodies.jellyfish.energy = 27
-  longest = status(mind_after(:jellyfish, late, [acts(:flash)]))
+  longest = status(staged_mind(:jellyfish, late, [acts(:flash)]))
   expect longest
     == "Turn 40 of 40  |  you are at e5  |  energy 24/28  |  bites 0/5  |  trust was 3/5"
   expect longest.size <= 80
@@ -106,11 +106,11 @@ test "the screen doesn't give away that the squid has come to an alarm unfelt" {
     + ["i4", "h4", "g4", "f4"].map(name => acts(to(name)))
   judged = earlier + [acts(to("e4"), squid: to("k4"))]
   ignored = earlier + [acts(to("e4"))]
-  expect status(mind_after(:squid, start, judged)).ends_with("trust 1/5")
-  expect status(mind_after(:squid, start, ignored)).ends_with("trust 3/5")
+  expect status(staged_mind(:squid, start, judged)).ends_with("trust 1/5")
+  expect status(staged_mind(:squid, start, ignored)).ends_with("trust 3/5")
 
   role = each(Role.jellyfish, Role.hunter)
-  (a, b) = (mind_after(role, start, judged), mind_after(role, start, ignored))
+  (a, b) = (staged_mind(role, start, judged), staged_mind(role, start, ignored))
   expect a.latest == b.latest
   expect screen(a) == screen(b) and status(a).ends_with("trust was 3/5")
 }
@@ -175,7 +175,7 @@ test "from its first flash, the jellyfish is told what trust was, until the next
     == "Turn 1 of 40  |  you are at c6  |  energy 6/28  |  bites 0/5  |  trust 0/5"
 }
 
-test "so is the hunter, from the screen that shows the flash, after map and on resuming" {
+test "the hunter is told what trust was on the screen of a flash, after map and on resuming" {
   var session = Session.for_season(1885)
   expect status_in(say(edit session, ["hunter", "auto", "auto", "auto", "auto"]))
     == "Turn 5 of 40  |  you are at l4  |  energy 6/6  |  bites 0/5  |  trust 4/5"
@@ -345,7 +345,7 @@ test "every sentence of the news is true of the real sea" {
   for seed in 0..150 {
     var rng = random.new(seed)
     var now = crowded_sea(edit rng)
-    var known = mind_after(role, now, []), seas: List<World> = [now]
+    var known = staged_mind(role, now, []), seas: List<World> = [now]
     while now.ending() is none and now.turn < 12 {
       now = now.after(trio(other => if rng.chance(0.5) {
         :rest
