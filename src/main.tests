@@ -1,4 +1,5 @@
 // These tests run the real main on a simulated machine.
+import codec
 import sim
 import server/scenarios {
   CommandResult, HostProcess, becomes_true, check_all_or_nothing, read_file, read_file_bytes,
@@ -44,6 +45,19 @@ test "it asks for a role if none is named, and stops at the end of its input" wi
     result = run_command("", input: "j")
     expect result.exit_code == 0 and result.stdout.contains(guide.role_prompt)
     expect result.stdout.ends_with("{guide.prompt(:jellyfish)}\n")
+  })
+}
+
+test "it asks again after help or a wrong role, and answers nothing after quit" with scenarios {
+  with_game(() => {
+    result = run_command("--seed 27", input: "?\nwhale\nH\nQ\nw\n")
+    told = result.stdout.split_text("\n{guide.role_prompt}\n").list()
+    expect result.exit_code == 0 and told.size == 4
+    expect told[1] == guide.help and told[2] == "That isn't one of the three."
+    expect told[3].ends_with(
+      "\nTurn 1 of 40  |  you are at f3  |  energy 6/6  |  bites 0/5  |  trust 4/5\n"
+        + "{guide.prompt(:hunter)}\nYou slip away into the dark.\n"
+    )
   })
 }
 
@@ -125,6 +139,25 @@ fn answers(command: Str, lines: [Str], prompt: Str) -> List<Text> {
   result = run_command(command, input: lines.map(line => "{line}\n").join(""))
   expect result.exit_code == 0 and result.stderr == ""
   result.stdout.split_text("\n{prompt}\n").map(part => "{part}")
+}
+
+test "every kind of move is saved as the same bytes as ever, which resume" with scenarios {
+  with_game(() => {
+    saved = codec.from_hex(
+      "833407e63de9ec68c13143c1bb63c2019d0121c13143c1bb63c1ddb682df2775"
+        + "590203c13143c1bb63c10d2582df2775590000c13143c1bb63c1c168c02ad7c1"
+        + "3143c0a931c0e6ecc0569dc13143c1bb63c2019d2000c0ebbf227ea44948"
+    ) else panic("it's hex")
+
+    lines = "uur\nc4\ndash a1\nw\nauto\nreveal\nagain\nl\n"
+    _ = run_command("squid --seed -3 --season y", input: lines)
+    expect read_file_bytes("y") == saved
+
+    told = answers("--season y", ["score"], guide.prompt(:squid))
+    expect told[0].contains("\nNight 2 of 5.\n")
+    expect told[0].lines().has("Turn 2 of 40  |  you are at o9  |  energy 8/8  |  trust 4/5")
+    expect told[1] == "Night 1: you 0 (given up), rival 1 (jellyfish full)\nTotal: you 0, rival 1"
+  })
 }
 
 test "quitting neither dodges a false alarm nor reopens a night" with scenarios {

@@ -103,6 +103,35 @@ test "wounds and trust carry through nights that are given up, and the rival pla
     """
 }
 
+test "an old wound doesn't stop the jellyfish from grazing" {
+  var played = Session.for_season(24)
+  _ = played.begin(:jellyfish)
+  _ = say(edit played, ["auto"; 18])
+  expect played.respond("again")
+    .ends_with("\nTurn 1 of 40  |  you are at n5  |  energy 6/28  |  bites 1/5  |  trust 5/5")
+  expect played.respond("g")
+    .lines()
+    .has("Turn 2 of 40  |  you are at n5  |  energy 8/28  |  bites 1/5  |  trust 5/5")
+}
+
+test "alarms that are still open when a night is given up leave the next night's trust alone" {
+  var played = Session.for_season(27)
+  expect say(edit played, ["jellyfish", "f", "f", "w", "w", "reveal"]).contains("""
+    Turn 1: a flash at r4 showed no hunter. The night ended first.
+    Turn 2: a flash at r4 showed no hunter. The night ended first.
+    The squid's trust stayed at 4 out of 5.
+    """)
+  for line in ["map", "reveal", "again whale"] {
+    expect played.respond(line) == "The night is over. Its turns run from 0, for dusk, to 4."
+  }
+
+  opening = played.respond("again")
+  expect opening.starts_with("\nNight 2 of 5.\n")
+  expect opening.ends_with(
+    "\nTurn 1 of 40  |  you are at c6  |  energy 6/28  |  bites 0/5  |  trust 4/5"
+  )
+}
+
 test "a season keeps its role, and its prompts offer only what's allowed" {
   var played = Session.for_season(27)
   _ = say(edit played, ["j", "reveal"])

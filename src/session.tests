@@ -33,6 +33,20 @@ test "an empty line repeats the last order, until it can't be paid for" {
   expect session.respond("") == "You don't have the energy for that."
 }
 
+test "an empty line repeats the last order that was played, and not one that was refused" {
+  var session = playing("jellyfish", 27)
+  expect session.respond("u").contains("you are at r3")
+  expect session.respond("uu") == "You can't go that far in one turn."
+  expect session.respond("")
+    .lines()
+    .has("Turn 3 of 40  |  you are at r2  |  energy 6/28  |  bites 0/5  |  trust 4/5")
+  expect session.respond("r") == "The sea ends there."
+  expect session.respond("").contains("you are at r1")
+  expect session.respond("q2").contains("you are at q1")
+  expect session.respond("").contains("you are at q2")
+  expect session.respond("") == "That leaves you where you are. To stay, wait."
+}
+
 test "instinct plays any role to an ending" {
   var session = playing(each("j", "h", "s"), each(0..3))
   var reply = session.respond("auto")

@@ -1,6 +1,7 @@
 import ./creatures { Action, Trio }
-import ./helpers { acts, at, staged, to }
+import ./helpers { acts, at, playing, say, staged, to }
 import ./senses
+import ./session { night_of }
 import ./world { World }
 
 // What a squid with this much trust makes of these turns.
@@ -28,6 +29,18 @@ test "finding the hunter at an alarm earns a point, up to the highest" {
   (before, after) = each((0, 1), (3, 4), (5, 5))
   turns = [acts(:flash), acts(squid: to("g6"))]
   expect watch(staged("h5", "g5", "g9"), turns, before).summary() == (after, [:borne_out])
+}
+
+test "a flash that showed no hunter is borne out if the squid comes near and feels one" {
+  var played = playing("hunter", 1885)
+  _ = say(edit played, ["auto"; 7])
+  now = night_of(played).now.truth
+  expect now.place(:squid) == at("m5") and now.place(:hunter) == at("l2")
+  expect now.wakes.hunter == :violent
+  expect played.respond("reveal").contains("""
+    Turn 5: a flash at p5 showed no hunter. The squid came, and found the hunter.
+    The squid's trust went from 4 to 5 out of 5.
+    """)
 }
 
 test "an honest alarm isn't blamed when the hunter gets away" {
