@@ -1,5 +1,6 @@
 // One creature's map of where another is likely to be. Each turn it's spread over the moves that
 // the other might have made, and then cut down to those that fit what was sensed.
+// Its weights steer the computer's play, so see the warning at the top of instinct.stet.
 import ./creatures { Role, Wake }
 import ./percept { Percept }
 import ./sea { Cell }

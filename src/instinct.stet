@@ -1,4 +1,9 @@
 // How the computer plays each role. It's given a mind and dice of its own, and nothing else.
+//
+// Careful: a saved season is only a seed and a list of moves, and is played again to resume it. So
+// changing a number here, or when or how often the dice are rolled, changes the seasons that are
+// already saved. Their nights may end differently, or their files be refused as damaged. So can a
+// change to the rules, the senses or the charts that these choices are made from.
 import random
 import ./chart { Chart }
 import ./creatures { Action, fatal_bites, flash_cost }

@@ -1,8 +1,24 @@
+import crc
 import ./helpers { acts, playing, say, staged, staged_mind, to }
+import ./rival
 import ./session { night_of }
 
 // All that an instinct holds, in a form that tests can compare.
 pub fn state(held: Instinct) -> ((u64, u64, u64, u64), F64) { (held.dice.stand_in(), held.nerve) }
+
+// If this fails, see the warning at the top of instinct.stet before you change the checksum.
+test "the computer plays as it did when seasons were saved, so that they resume the same" {
+  set_time_limit(120s)
+  var checksum: u32 = 0
+  for seed in 0..40 {
+    played = rival.night_in(seed, :jellyfish, 1)
+    for turn in 1..=played.past.size {
+      checksum = crc.crc32(checksum, "{played.frame(turn).actions}")
+    }
+  }
+
+  expect checksum == 2516649232
+}
 
 test "the squid answers an alarm for six turns after the flash, and then stays in the abyss" {
   // The hunter comes into the light or stays out of it. The squid waits right below the flash.

@@ -11,7 +11,8 @@ import ./world { Ending }
 // `auto` rolls the player's dice.
 pub type Move = turn(Choice) | give_up | next_night
 
-// All that has happened since the first dusk. Playing the moves again gives the same season.
+// All that has happened since the first dusk. Playing the moves again gives the same season, as
+// long as the game plays as it did then. See the warning at the top of instinct.stet.
 pub data History { seed: Int, role: Role, moves: List<Move> = [] }
 
 pub History is Bytes { is_saved = true }
