@@ -5,6 +5,7 @@ pub const flash_cost = 3
 pub const dash_cost = 2
 pub const fatal_bites = 5
 pub const least_starting_distance = 9
+pub const reach = 1  // How far the hunter's teeth and the squid's arms reach.
 
 pub type Energy = Int where 0 <= it <= 28
 pub type Bites = Int where 0 <= it <= fatal_bites

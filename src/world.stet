@@ -1,9 +1,8 @@
 // The true state of the sea, and the rules that take it from one turn to the next.
 import random
-import ./creatures { Action, Bites, Body, Footing, Role, Trio, Wake, fatal_bites, trio }
+import ./creatures { Action, Bites, Body, Footing, Role, Trio, Wake, fatal_bites, reach, trio }
 import ./sea { Cell, Layer, Turn, dawn }
 
-pub const reach = 1  // How far the hunter's teeth and the squid's arms reach.
 const mouthfuls_per_bloom = 2
 
 pub type Mouthfuls = Int where 0 <= it <= mouthfuls_per_bloom
