@@ -62,10 +62,6 @@ pub fn Chart.chance_within(self, radius: Int, center: Cell) -> F64 {
   center.within(radius).sum(cell => @chance(cell))
 }
 
-pub fn Chart.likeliest(self) -> Cell {
-  sea.cells.max_by(cell => @chance(cell)) else panic("the sea has cells")
-}
-
 // From near 0 if the subject is surely far from here, to 1 if it's surely here.
 pub fn Chart.nearness(self, here: Cell) -> F64 {
   sea.cells.sum(cell => @chance(cell) / F64(1 + here.distance(cell)))

@@ -15,6 +15,13 @@ pub const welcome = """
     The squid wants the hunter, and comes to the light while it still trusts it.
   """
 
+fn how_to_return(seed: Int) -> Text { "To dive here again, use --seed {seed}." }
+
+// The seed is given before anything is played, or in a season, only once it's over.
+pub fn seed_at_start(seed: Int) -> Text { "This is sea {seed}. {how_to_return(seed)}" }
+
+pub fn seed_at_end(seed: Int) -> Text { "This was sea {seed}.\n{how_to_return(seed)}" }
+
 pub const role_prompt = "Will you be the jellyfish, the hunter or the squid? (j, h, s, or quit)"
 
 pub const review_prompt = """

@@ -87,10 +87,7 @@ fn play(options: Options) {
   var (conversation, opening) = start(options, seed, file)
   var input = io.stdin()
   Console.print(guide.welcome)
-  if file is none {
-    Console.print("\nThis is sea {seed}. To dive here again, use --seed {seed}.")
-  }
-
+  if file is none { Console.print("\n{guide.seed_at_start(seed)}") }
   if opening is some(text) { show(text, conversation, edit file) }
 
   while not conversation.is_over {

@@ -1,6 +1,7 @@
 // What a season keeps from night to night, besides the trust and wounds that are in the sea.
 import bytes { Bytes }
 import ./creatures { Role }
+import ./guide
 import ./orders { Choice }
 import ./review
 import ./rival
@@ -54,7 +55,7 @@ pub fn Season.finish_night(edit self, yours: Ending?) -> Text {
   @results.push(Result { yours, rivals })
   if not @is_over() { return @score() }
 
-  "{@score()}\n\nThis was sea {@history.seed}.\nTo dive here again, use --seed {@history.seed}."
+  "{@score()}\n\n{guide.seed_at_end(@history.seed)}"
 }
 
 // The rival's night in the latest sea that the player has finished.

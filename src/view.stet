@@ -1,6 +1,7 @@
 // What the player is shown during a night. It's made from their creature's mind alone.
 import ./creatures { Role, fatal_bites, trio }
 import ./mind { Mind }
+import ./percept { touch_radius }
 import ./picture { Panel }
 import ./sea
 import ./trust
@@ -39,7 +40,7 @@ fn contact_news(mind: Mind, other: Role) -> Text? {
   match mind.latest.contacts.of(other) {
     :nothing => none
     :toward(bearing) => "You feel the {other.name} moving, {bearing.phrase}."
-    :at(cell) => if cell.distance(mind.place()) <= 1 {
+    :at(cell) => if cell.distance(mind.place()) <= touch_radius {
       "The {other.name} is upon you, at {cell.name()}!"
     } else {
       "The light shows the {other.name} at {cell.name()}."
