@@ -43,7 +43,7 @@ Problem is Shown {
 
 // The session, and its first lines if the role is known.
 fn start(options: Options, seed: Int, file: SeasonFile?) -> (Session, Text?) {
-  if file?.held is some(history) {
+  if file?.history() is some(history) {
     if options.role is some(role) and role != history.role { fail Problem.other_role(history.role) }
     if options.seed is some(given) and given != history.seed { fail Problem.other_seed }
     (resumed, latest) = session.resume(history) else fail Problem.not_a_season

@@ -30,17 +30,23 @@ fn decode(contents: [u8]) -> History? {
   bytes.try_decode<History>(contents[..end])
 }
 
-// The file as this window last read or saved it. `held` is the history in it, or none if there was
-// no file.
-pub type SeasonFile { pub readonly path: Path, pub readonly held: History?, known: Snapshot }
+// A history, and the very bytes that it was read from or saved as.
+data Saved { history: History, snapshot: Snapshot }
+
+// `last` is the file as this window last read or saved it, or none if there was no file.
+pub type SeasonFile { pub readonly path: Path, last: Saved? }
+
+pub fn SeasonFile.history(self) -> History? { @last?.history }
+
+spec fn SeasonFile.known_bytes(self) -> List<u8>? { @last?.snapshot.bytes }
 
 pub fn open(path: Path) -> SeasonFile {
-  claim if succeeds and result.known.bytes is some(contents) {
+  claim if succeeds and result.known_bytes() is some(contents) {
     any io.read(from, _) returned found { from == path and found == contents }
   }
 
   contents = io.read(path, max_bytes) catch e {
-    if e.reason is :missing { return SeasonFile { path, held: none, known: no_file } }
+    if e.reason is :missing { return SeasonFile { path, last: none } }
     if e.reason is :too_large { fail NotASeason {} }
     fail e
   }
@@ -50,7 +56,7 @@ pub fn open(path: Path) -> SeasonFile {
   // The last save may have been stopped just after its rename. Its move is about to be shown, so a
   // power cut mustn't be able to take it back.
   io.sync_parent(path)
-  SeasonFile { path, held: history, known: Snapshot { bytes: contents } }
+  SeasonFile { path, last: Saved { history, snapshot: Snapshot { bytes: contents } } }
 }
 
 // Returns false, and writes nothing, if what's at the path isn't as expected. Windows take turns at
@@ -64,21 +70,30 @@ fn save_over(expected: Snapshot, path: Path, contents: [u8]) -> Bool {
   true
 }
 
-// Returns false, and writes nothing, if there's a file already, even one that another program has
-// only just made. `save_new` also refuses a link to a missing file, which may be saved through.
+// Returns false, and writes nothing, if anything has the name, even a file that another program has
+// only just made.
 fn create(path: Path, contents: [u8]) -> Bool {
-  io.save_new(path, contents) catch io.Error { reason: :exists, .. } {
-    return save_over(no_file, path, contents)
-  }
-
+  io.save_new(path, contents) catch io.Error { reason: :exists, .. } { return false }
   true
+}
+
+// Each case is tested by the call that writes in it, since the file could change after a look.
+fn SeasonFile.write(self, contents: [u8]) {
+  // The file is unchanged.
+  if @last is some(last) and save_over(last.snapshot, @path, contents) { return }
+
+  // It's missing. The name is free, or is a link to a missing file, which `create` refuses.
+  if create(@path, contents) or save_over(no_file, @path, contents) { return }
+
+  // It has changed.
+  fail Changed {}
 }
 
 // Saves the history, unless this window has read or saved it already. A save that fails leaves a
 // whole file.
 pub fn SeasonFile.keep(edit self, history: History) {
-  claim if succeeds { @held == history } else { @held == old @held }
-  claim if succeeds and old @held != history {
+  claim if succeeds { @history() == history } else { @history() == (old self).history() }
+  claim if succeeds and (old self).history() != history {
     (any Snapshot.replace_if_unchanged(_, path, contents, _) returned _ {
       path == @path and contents == encode(history)
     })
@@ -87,18 +102,21 @@ pub fn SeasonFile.keep(edit self, history: History) {
       }
   }
 
-  claim @known.bytes == if @held == old @held { old @known.bytes } else { some(encode(history)) }
+  claim @known_bytes()
+    == if @history() == (old self).history() {
+      (old self).known_bytes()
+    } else {
+      some(encode(history))
+    }
 
   // It replaces only what this window last read or saved, or no file at all.
   claim never uses files except [io.save_new, Snapshot.replace_if_unchanged]
   claim before Snapshot.replace_if_unchanged(expected, _, _, _) {
-    expected.bytes == old @known.bytes or expected.bytes is none
+    expected.bytes == (old self).known_bytes() or expected.bytes is none
   }
 
-  if @held == history { return }
+  if @last is some(last) and last.history == history { return }
   contents = encode(history)
-  is_saved = (@held is not none and save_over(@known, @path, contents)) or create(@path, contents)
-  if not is_saved { fail Changed {} }
-  @held = history
-  @known = Snapshot { bytes: contents }
+  @write(contents)
+  @last = Saved { history, snapshot: Snapshot { bytes: contents } }
 }

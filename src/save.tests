@@ -33,7 +33,7 @@ test "a season that an early version saved resumes where it was left" {
       + "c13143c1bb63c2019d0020c0f56910845ea971"
   ) else panic("it's hex")
 
-  history = open("s").held else panic("the file is there")
+  history = open("s").history() else panic("the file is there")
   var (played, shown) = session.resume(history) else panic("it doesn't resume")
   expect shown.lines()
     .has("Turn 4 of 40  |  you are at h5  |  energy 10/28  |  bites 0/5  |  trust 4/5")
@@ -67,9 +67,9 @@ test "no season is too long to be read" {
 
 test "a missing file holds nothing until a history is kept in it" {
   var file = open("s")
-  expect file.held is none and not Fs.files.has("s")
+  expect file.history() is none and not Fs.files.has("s")
   file.keep(sample())
-  expect open("s").held == sample()
+  expect open("s").history() == sample()
 }
 
 test "a file that isn't a season is refused" {
@@ -83,5 +83,5 @@ test "a full disk leaves the earlier save, and matters only if there's something
   Fs.free_bytes = 0
   file.keep(sample())
   expect file.keep(History { ..sample(), seed: 1 }) fails io.Error { reason: :full, .. }
-  expect file.held == sample() and open("s").held == sample()
+  expect file.history() == sample() and open("s").history() == sample()
 }
