@@ -94,7 +94,7 @@ pub const help = """
   The squid's trust
     The squid swims {trust.cells_per_level} cells for each point of trust. It gains {Verdict.borne_out.change} when it finds the
     hunter at an alarm, and loses {-Verdict.false_alarm.change} when it reaches a flash that had none.
-    An alarm that it doesn't get to within {trust.turns_to_check} turns changes nothing.
+    An alarm that it doesn't get to within {trust.turns_to_judge} turns changes nothing.
     Its trust lasts from night to night. If you're the squid, it's only advice.
     The status line ends with it, as in trust {trust.first_level}/{trust.highest}. The squid sees it as it is now.
     The jellyfish and the hunter see it as it was at dusk. They can't sense what

@@ -65,7 +65,8 @@ pub fn Mind.place(self) -> Cell { @latest.place() }
 // since a change would tell the others where the squid is, and what it has found.
 pub fn Mind.known_trust(self) -> trust.Level { @trust?.level else @trust_at_dusk }
 
-// Whether the squid's trust may have changed since then, which takes a flash.
+// Whether the squid's trust may have changed since dusk without this creature knowing. That takes a
+// flash, and never applies to the squid.
 pub fn Mind.is_unsure_of_trust(self) -> Bool { @trust is none and @last_flash is not none }
 
 pub fn Mind.chart(self, subject: Role) -> read Chart {

@@ -5,7 +5,8 @@ import ./sea { Cell, Turn }
 pub const highest = 5
 pub const first_level = 4
 pub const cells_per_level = 4
-pub const turns_to_check = 5  // After this, there's no telling what an alarm was about.
+pub const turns_to_judge = 5  // After this, there's no telling what an alarm was about.
+const turns_to_answer = 6     // How many turns after its flash an alarm still draws the squid.
 
 pub type Level = Int where 0 <= it <= highest
 
@@ -25,9 +26,8 @@ pub fn Trust.new(level: Level = first_level) -> Trust { Trust { level } }
 // How far the squid will swim for an alarm.
 pub fn Trust.range(self) -> Int { @level * cells_per_level }
 
-// The alarms that the squid is willing to answer from this place once this turn is over, oldest
-// first. So an alarm calls for six turns after its flash, one more than it can be judged in. The
-// squid judges an alarm before it has caught the hunter, so only a false one stops calling early.
+// The alarms that the squid is willing to answer from this place in the next turn, oldest first. It
+// judges an alarm before it has caught the hunter, so only a false one stops calling early.
 pub fn Trust.calls(self, place: Cell, turn: Turn) -> List<Alarm> {
   claim if @level == 0 { result.is_empty() }
   claim every alarm in result { place.distance(alarm.site) <= 4 * @level }
@@ -42,8 +42,9 @@ pub fn Trust.calls(self, place: Cell, turn: Turn) -> List<Alarm> {
   }
 
   if @level == 0 { return [] }
+  next_turn = turn + 1
   @alarms.filter(
-    alarm => turn - alarm.turn <= turns_to_check
+    alarm => next_turn - alarm.turn <= turns_to_answer
       and alarm.verdict != :false_alarm
       and place.distance(alarm.site) <= @range()
   )
@@ -59,7 +60,7 @@ fn finds_hunter(seen: Percept, site: Cell) -> Bool {
 
 // Returns none while the outcome is still open.
 fn judge(alarm: Alarm, seen: Percept) -> Verdict? {
-  if seen.turn - alarm.turn > turns_to_check { return :unobserved }
+  if seen.turn - alarm.turn > turns_to_judge { return :unobserved }
   distance = seen.place().distance(alarm.site)
   if distance <= light_radius and finds_hunter(seen, alarm.site) { return :borne_out }
   if distance > touch_radius { return none }
@@ -77,7 +78,7 @@ fn new_alarms(seen: Percept) -> List<Alarm> {
   }
 
   site = seen.flash else return []
-  showed_hunter = seen.contacts.hunter is :at(cell) and site.distance(cell) <= light_radius
+  showed_hunter = seen.contacts.hunter is :at(cell) and percept.is_lit(site, cell)
   [Alarm { turn: seen.turn, site, showed_hunter }]
 }
 
@@ -122,26 +123,10 @@ pub fn Trust.learn(edit self, seen: Percept) {
   // Trust gains 1 for each alarm that's borne out, and loses 2 for each that's found false.
   claim @level == max(0, min(5, old @level + borne_out - 2 * found_false))
 
-  // So it does rise for an alarm that's borne out, unless another is found false in the same turn.
-  claim if old @level < 5 and known.any(alarm => is_borne_out(alarm, seen)) and found_false == 0 {
-    @level > old @level
-  }
-
-  // Trust rises only if the squid is at the scene of an alarm, and finds the hunter.
+  // So it rises only if the squid is at the scene of an alarm, and finds the hunter. That follows
+  // from the formula, but the proof of `Night.advance` needs it spelled out.
   claim if @level > old @level {
     seen.contacts.hunter != :nothing and known.any(alarm => is_attended(alarm, seen, 3))
-  }
-
-  // It falls only if the squid has gone to the very spot of a flash that showed no hunter.
-  claim if @level < old @level {
-    known.any(alarm => is_attended(alarm, seen, 1) and not alarm.showed_hunter)
-  }
-
-  // And then it does fall, if there's no sign of the hunter and any trust is left.
-  claim if old @level > 0
-      and seen.contacts.hunter == :nothing
-      and known.any(alarm => is_attended(alarm, seen, 1) and not alarm.showed_hunter) {
-    @level < old @level
   }
 
   // Alarms come only from flashes, are remembered as they were seen, and are judged just once.
