@@ -1,5 +1,5 @@
 // These tests play seasons through a session, a line at a time.
-import ./helpers { resumed, say }
+import ./helpers { say }
 import ./session { Session }
 
 // Plays `auto` until the night is over, and returns the number of turns and the last answer.
@@ -179,48 +179,4 @@ test "until it's wounded, a season has the seas and dice of the same seed outsid
     for _ in 0..2 { expect played.respond("auto") == plain.respond("auto") }
     expect played.respond("reveal").starts_with(plain.respond("reveal"))
   }
-}
-
-test "a resumed season shows the latest screen, and Enter repeats the last order" {
-  var played = Session.for_season(16)
-  latest = say(edit played, ["jellyfish", "g", "g", "u"])
-  (later, shown) = resumed(played)
-  expect shown == "\nNight 1 of 5.\n{latest}"
-  expect shown.ends_with(
-    "Turn 4 of 40  |  you are at h5  |  energy 10/28  |  bites 0/5  |  trust 4/5\n"
-      + "The water is still."
-  )
-
-  played = later
-  next = played.respond("")
-  expect next.contains("you are at h4") and next.contains("A ripple passes through you.")
-}
-
-test "a season that's resumed at dusk shows the opening, and has no order to repeat" {
-  var played = Session.for_season(27)
-  opening = say(edit played, each<List<Str>>(["h"], ["h", "wait", "reveal", "again"]))
-  expect resumed(played).1 == opening
-  played = resumed(played).0
-  expect played.respond("") == "There's no order to repeat yet."
-}
-
-test "a history that couldn't have been played doesn't resume" {
-  five_nights: List<Move> =
-    List.filled_by(9, index => if index % 2 == 0 { Move.give_up } else { :next_night })
-  expect session.resume(History { seed: 27, role: :hunter, moves: five_nights }) is not none
-
-  moves = each<List<Move>>(
-    [:next_night],
-    [:give_up, :give_up],
-    [:give_up, :turn(:auto)],
-    [:turn(:order(:act(:flash)))],
-    [:turn(:order(:steps(Size.largest(), -Size.largest())))],
-    List.filled(18, :turn(:auto)),
-    five_nights + [:next_night],
-  )
-  expect session.resume(History { seed: 27, role: :hunter, moves }) is none
-}
-
-test "any history is either refused or resumed as it is" (history: History) {
-  if session.resume(history) is some((played, _)) { expect played.history() == history }
 }

@@ -1,4 +1,6 @@
 // The conversation with the player: a line comes in, and lines go out. It uses no ports.
+part resuming, session_theorems
+
 import random
 import ./creatures { Action, Role }
 import ./guide
@@ -375,175 +377,3 @@ pub fn Session.respond(edit self, line: Str) -> Text uses nothing {
 
 // What has to be saved. It's none outside a season, and until the first night has begun.
 pub fn Session.history(self) -> History? { @game?.season?.history }
-
-// Makes a move of a season again, and returns what it showed, or none if it can't be made now.
-fn Session.redo(edit self, move: Move) -> Text? {
-  edit game = @game else return none
-  match (game.stage, move) {
-    (:in_the_dark(_), :turn(:order(order))) if ruling(order, game.mind()) is :refused(_) => none
-    (:in_the_dark(_), :turn(choice)) => game.take_turn(choice)
-    (:in_the_dark(_), :give_up) => game.give_up()
-    (:revealed(_), :next_night) if game.season is some(current) and not current.is_over() =>
-      @begin(game.player)
-    else => none
-  }
-}
-
-// Plays a season again up to where it stopped, and returns it with what its latest move showed.
-// It's none if no season could have had this history.
-pub fn resume(history: History) -> (Session, Text)? uses nothing {
-  var resumed = Session.for_season(history.seed)
-  var shown = resumed.begin(history.role)
-  for move in history.moves { shown = try resumed.redo(move) }
-
-  // An opening already says which night it is.
-  if history.moves.last() is some(:turn(_) | :give_up) and resumed.game is some(game) {
-    shown = "{game.heading()}{shown}"
-  }
-
-  (resumed, shown)
-}
-
-// Two games in the dark that the player can't tell apart. The seas and the other minds may differ,
-// and so may a season's seed, and with it all the rival's nights that haven't been scored.
-spec fn are_alike(a: Game, b: Game) -> Bool {
-  a.player == b.player
-    and a.season?.results == b.season?.results
-    and a.stage is :in_the_dark(_)
-    and a.stage == b.stage
-    and night.are_alike_for(a.player, a.night, b.night)
-}
-
-spec fn feel_the_same_in_the_dark(a: Game, b: Game) -> Bool {
-  a.stage is :in_the_dark(_)
-    and b.stage is :in_the_dark(_)
-    and night.feel_the_same(a.player, a.night, b.night)
-}
-
-// A line plays a turn in both of two such games or in neither, and it's the same action in both.
-// They answer with the same text and are still alike, unless the turn feels different or the dark
-// lifts. This and the next are here to be proved, and nothing calls them.
-pub fn the_player_is_told_only_what_they_sense(
-  edit a: Session,
-  edit b: Session,
-  line: Str,
-) -> ProofOnly<Bool> {
-  proved require a.game is some(x) and b.game is some(y) and are_alike(x, y)
-
-  claim result
-
-  spec turn = if a.game is some(first) { first.night.past.size } else { 0 }
-  reply_in_a = a.respond(line)
-  reply_in_b = b.respond(line)
-  prompt_in_a = a.prompt()
-  prompt_in_b = b.prompt()
-  prove a.game is some(x) and turn <= x.night.past.size <= turn + 1
-  prove b.game is some(y) and turn <= y.night.past.size <= turn + 1
-  prove a.game is some(x) and b.game is some(y) and x.night.past.size == y.night.past.size
-  prove a.game is some(x)
-    and b.game is some(y)
-    and if feel_the_same_in_the_dark(x, y) { are_alike(x, y) }
-  proof_only(
-    a.game is some(x)
-      and b.game is some(y)
-      and x.night.past.size == y.night.past.size
-      and (x.night.past.size == turn
-        or x.night.now.actions.of(x.player) == y.night.now.actions.of(y.player))
-      and if feel_the_same_in_the_dark(x, y) {
-        reply_in_a == reply_in_b and prompt_in_a == prompt_in_b and are_alike(x, y)
-      }
-  )
-}
-
-// Two nights that feel the same at dusk open with the same text, whatever came before, as long as
-// the squid's trust and a season's night are the same. Everyone is told those.
-pub fn the_opening_tells_only_what_is_sensed(
-  edit a: Session,
-  edit b: Session,
-  player: Role,
-) -> ProofOnly<Bool> {
-  proved require a.trust_level() == b.trust_level() and a.nights_scored() == b.nights_scored()
-  proved require a.may_begin(player) and b.may_begin(player)
-
-  claim result
-
-  opening_in_a = a.begin(player)
-  opening_in_b = b.begin(player)
-  prompt_in_a = a.prompt()
-  prompt_in_b = b.prompt()
-  proof_only(
-    a.game is some(x)
-      and b.game is some(y)
-      and if night.feel_the_same(player, x.night, y.night) {
-        opening_in_a == opening_in_b
-          and prompt_in_a == prompt_in_b
-          and identical(x.mind(), y.mind())
-      }
-  )
-}
-
-// A status line that gives the squid's trust with no "was" gives it as it really is. The other two
-// have "was", and dusk's figure, just when there has been a flash, which everyone sees.
-pub proof fn the_status_line_is_true_of_the_squid(played: Night, role: Role) {
-  claim view.status(played.now.minds.of(role)).ends_with(
-    if role != :squid and played.has_had_flash() {
-      "trust was {played.frame(0).trust().level}/5"
-    } else {
-      "trust {played.now.trust().level}/5"
-    }
-  )
-}
-
-// Two sessions in the same season, which differ at most in the turn that a replay has reached.
-spec fn are_in_step(a: Session, b: Session) -> Bool {
-  a.game is some(x)
-    and b.game is some(y)
-    and identical(a.rng, b.rng)
-    and x.season is not none
-    and x.season == y.season
-    and x.player == y.player
-    and identical(x.night, y.night)
-    and (x.stage == y.stage or (x.stage is :revealed(_) and y.stage is :revealed(_)))
-}
-
-// Resuming loses nothing. A line either leaves a season as it was, or adds one move to its history.
-// Making that move again in a season that has kept up shows the same text, and it has still kept
-// up.
-pub fn a_history_has_all_that_happened(
-  edit live: Session,
-  edit resumed: Session,
-  line: Str,
-) -> ProofOnly<Bool> {
-  proved require are_in_step(live, resumed)
-
-  claim result
-
-  before = live.history() else return proof_only(false)
-  answer = live.respond(line)
-  after = live.history() else return proof_only(false)
-  prove if after == before { are_in_step(live, resumed) }
-  if after == before { return proof_only(are_in_step(live, resumed)) }
-
-  prove after.moves.size == before.moves.size + 1
-  move = after.moves.last() else return proof_only(false)
-  prove after.moves == before.moves + [move]
-  shown = resumed.redo(move)
-  prove if move is :give_up { shown == answer and are_in_step(live, resumed) }
-  prove if move is :turn(_) { shown == answer and are_in_step(live, resumed) }
-  prove if move is :next_night { live.trust_level() == resumed.trust_level() }
-  prove if move is :next_night {
-    live.game?.night.now.truth.bites == resumed.game?.night.now.truth.bites
-  }
-
-  prove if move is :next_night { identical(live.rng, resumed.rng) }
-  prove if move is :next_night {
-    live.game is some(x) and resumed.game is some(y) and identical(x.night, y.night)
-  }
-
-  prove if move is :next_night { live.game?.season == resumed.game?.season }
-  prove if move is :next_night { are_in_step(live, resumed) }
-  prove if move is :next_night { shown == answer }
-  proof_only(
-    after.moves == before.moves + [move] and shown == answer and are_in_step(live, resumed)
-  )
-}

@@ -1,4 +1,4 @@
-import ./helpers { playing, resumed, say }
+import ./helpers { playing, say }
 
 pub fn night_of(played: Session) -> read Night {
   game = played.game else panic("no night has begun")
@@ -177,40 +177,4 @@ test "all that's printed in the dark is the same in two seas that feel the same"
   }
 
   expect turns >= 100
-}
-
-test "a season that's stopped at any line answers as one that never was" {
-  set_time_limit(120s)
-  role = each(Role.all)
-  seed = Int(role)
-  var rng = random.new(seed), steady = Session.for_season(seed)
-  var latest = steady.begin(role), stopped = copy steady, stops = 0
-  lines = Typed.all.map(typed => typed.line) + ["auto", "auto", "", "", "reveal", "again"]
-  var lines_left = 10  // These are typed once the season is over.
-  while lines_left > 0 {
-    if steady.game?.season is some(current) and current.is_over() { lines_left -= 1 }
-    line = rng.choice(lines) else panic("there are lines")
-    before = steady.history() else panic("it's a season")
-    answer = steady.respond(line)
-    expect stopped.respond(line) == answer and stopped.prompt() == steady.prompt()
-
-    history = stopped.history() else panic("it's a season")
-    expect history == steady.history()
-      and history.moves.first_items(before.moves.size) == before.moves
-    if history != before { latest = answer }
-    if not rng.chance(0.25) { continue }
-
-    (later, shown) = resumed(stopped)
-    number = 1 + history.moves.count(move => move == :next_night)
-    expect shown.starts_with("\nNight {number} of 5.\n") and shown.ends_with(latest)
-    stopped = later
-    stops += 1
-
-    // The replay starts over, so that Enter shows dusk.
-    if steady.game?.stage is some(:revealed(_)) {
-      _ = steady.respond("{night_of(steady).past.size}")
-    }
-  }
-
-  expect stops >= 8
 }

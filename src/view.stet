@@ -1,6 +1,7 @@
 // What the player is shown during a night. It's made from their creature's mind alone.
 import ./creatures { Role, fatal_bites, trio }
 import ./mind { Mind }
+import ./night { Night }
 import ./percept { touch_radius }
 import ./picture { Panel }
 import ./sea
@@ -32,6 +33,18 @@ pub fn status(mind: Mind) -> Text {
   label = if mind.is_unsure_of_trust() { "trust was" } else { "trust" }
   parts.push("{label} {mind.known_trust()}/{trust.highest}")
   parts.join("  |  ")
+}
+
+// A status line that gives the squid's trust with no "was" gives it as it really is. The other two
+// have "was", and dusk's figure, just when there has been a flash, which everyone sees.
+pub proof fn the_status_line_is_true_of_the_squid(played: Night, role: Role) {
+  claim status(played.now.minds.of(role)).ends_with(
+    if role != :squid and played.has_had_flash() {
+      "trust was {played.frame(0).trust().level}/5"
+    } else {
+      "trust {played.now.trust().level}/5"
+    }
+  )
 }
 
 pub fn screen(mind: Mind) -> Text { "{maps(mind)}\n\n{status(mind)}" }

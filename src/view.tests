@@ -1,7 +1,6 @@
 import random
 import ./creatures { Action, Trio }
 import ./helpers { acts, at, playing, resumed, say, staged, staged_mind, to }
-import ./night
 import ./sea { Cell }
 import ./senses
 import ./session { Session, night_of }
