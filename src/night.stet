@@ -116,11 +116,18 @@ pub fn drawn_from(
   (drawn, after)
 }
 
+pub fn first(edit rng: random.Rng) -> Night { at_dusk(edit rng, trust.first_level) }
+
 pub fn Night.ending(self) -> Ending? { @now.truth.ending() }
 
 // The bites that the jellyfish takes into a season's next night.
-pub fn Night.wounds(self) -> Wounds {
+fn Night.wounds(self) -> Wounds {
   if @ending() == :jellyfish_eaten { 0 } else { @now.truth.bites / 2 }
+}
+
+// The night after this one. The squid keeps its trust, and in a season the jellyfish its wounds.
+pub fn Night.next(self, edit rng: random.Rng, is_season: Bool) -> Night {
+  at_dusk(edit rng, @now.trust().level, if is_season { @wounds() } else { 0 })
 }
 
 pub fn Night.frame(self, turn: Int) -> read Frame {

@@ -3,7 +3,6 @@
 import random
 import ./creatures { Role }
 import ./night { Night }
-import ./trust
 import ./world { Ending }
 
 fn play_out(edit played: Night, role: Role) {
@@ -14,10 +13,10 @@ fn play_out(edit played: Night, role: Role) {
 // the trust and wounds that they leave.
 pub fn night_in(seed: Int, role: Role, number: Int) -> Night {
   var rng = random.new(seed)
-  var played = night.at_dusk(edit rng, trust.first_level)
+  var played = night.first(edit rng)
   play_out(edit played, role)
   for _ in 1..number {
-    played = night.at_dusk(edit rng, played.now.trust().level, played.wounds())
+    played = played.next(edit rng, is_season: true)
     play_out(edit played, role)
   }
 

@@ -250,8 +250,7 @@ spec fn Session.nights_scored(self) -> Int? {
   game.season?.results.size
 }
 
-// Begins a night, and returns its opening lines. The squid keeps its trust from the night before,
-// and in a season the jellyfish keeps its wounds.
+// Begins a night, and returns its opening lines.
 pub fn Session.begin(edit self, player: Role) -> Text uses nothing {
   proved require @may_begin(player)
 
@@ -283,16 +282,20 @@ pub fn Session.begin(edit self, player: Role) -> Text uses nothing {
             0
           }
 
-  trust_level = if @game is some(last) { last.night.now.trust().level } else { trust.first_level }
-  wounds = if @game is some(last) and last.season is not none { last.night.wounds() } else { 0 }
-  current = if @game is some(last) {
-    last.season
-  } else {
-    @season_seed.map(seed => Season.new(seed, player))
+  game = match @game {
+    some(last) => {
+      drawn = last.night.next(edit @rng, is_season: last.season is not none)
+      var next = Game { player, night: drawn, season: last.season }
+      next.note(:next_night)
+      next
+    }
+    none => Game {
+      player,
+      night: night.first(edit @rng),
+      season: @season_seed.map(seed => Season.new(seed, player)),
+    }
   }
 
-  var game = Game { player, night: night.at_dusk(edit @rng, trust_level, wounds), season: current }
-  if @game is not none { game.note(:next_night) }
   opening = game.opening()
   @game = game
   opening
