@@ -90,7 +90,7 @@ fn play(options: Options) {
   if file is none { Console.print("\n{guide.seed_at_start(seed)}") }
   if opening is some(text) { show(text, conversation, edit file) }
 
-  while not conversation.is_over {
+  while not conversation.has_quit {
     Console.print(conversation.prompt())
     line = input.read_line() else break
     answer = conversation.respond(line.utf8_lossy())

@@ -8,7 +8,7 @@ fn Session.redo(edit self, move: Move) -> Text? {
     (:in_the_dark(_), :turn(:order(order))) if ruling(order, game.mind()) is :refused(_) => none
     (:in_the_dark(_), :turn(choice)) => game.take_turn(choice)
     (:in_the_dark(_), :give_up) => game.give_up()
-    (:revealed(_), :next_night) if game.season is some(current) and not current.is_over() =>
+    (:revealed, :next_night) if game.season is some(current) and not current.is_over() =>
       @begin(game.player)
     else => none
   }

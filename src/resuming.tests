@@ -72,9 +72,7 @@ test "a season that's stopped at any line answers as one that never was" {
     stops += 1
 
     // The replay starts over, so that Enter shows dusk.
-    if steady.game?.stage is some(:revealed(_)) {
-      _ = steady.respond("{night_of(steady).past.size}")
-    }
+    if steady.game?.stage is some(:revealed) { _ = steady.respond("{night_of(steady).past.size}") }
   }
 
   expect stops >= 8

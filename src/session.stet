@@ -19,7 +19,7 @@ type Ruling = allowed(Action) | refused(Text)
 
 // Nothing but the player's own mind is shown until the stage is `revealed`, and there's no way
 // back.
-type Stage = in_the_dark(last_choice: Choice?) | revealed(shown_turn: Int)
+type Stage = in_the_dark(last_choice: Choice?) | revealed
 
 // Each night of a season hands `season` on to the next.
 type Game { player: Role, night: Night, stage: Stage = :in_the_dark(none), season: Season? = none }
@@ -28,7 +28,8 @@ pub type Session {
   rng: random.Rng,
   season_seed: Int? = none,  // If there is one, the first night begins a season.
   game: Game? = none,
-  pub readonly is_over: Bool = false,
+  replayed_turn: Int? = none,  // The latest turn that was asked for, once the night is over.
+  pub readonly has_quit: Bool = false,
 }
   // A night that has ended is always revealed.
   claim if @game is some(game) and game.stage is :in_the_dark(_) { game.night.ending() is none }
@@ -40,7 +41,7 @@ spec fn Game.is_scored_rightly(self) -> Bool {
   current = @season else return true
   current.history.role == @player and match @stage {
     :in_the_dark(_) => current.results.size < 5
-    :revealed(_) => current.results.last() is some(last) and last.yours == @night.ending()
+    :revealed => current.results.last() is some(last) and last.yours == @night.ending()
   }
 }
 
@@ -49,7 +50,7 @@ spec fn Game.has_kept_score(self, before: Game) -> Bool {
   earlier = before.season else return @season is none
   current = @season else return false
   if current.history.role != earlier.history.role { return false }
-  if before.stage is :in_the_dark(_) and @stage is :revealed(_) {
+  if before.stage is :in_the_dark(_) and @stage is :revealed {
     current.results.last() is some(last) and current.results == earlier.results + [last]
   } else {
     current.results == earlier.results
@@ -66,7 +67,7 @@ spec fn Game.has_noted(self, before: Game, move: Move) -> Bool {
 
 // The night that's over is the one with this number, in the season with this seed and role.
 spec fn Game.has_just_finished(self, seed: Int, role: Role, number: Int) -> Bool {
-  @stage is :revealed(_)
+  @stage is :revealed
     and @season is some(current)
     and seed == current.history.seed
     and role == @player
@@ -111,11 +112,10 @@ fn Game.opening(self) -> Text {
 fn Game.lift_the_dark(edit self, outcome: Str) -> Text {
   proved require @stage is :in_the_dark(_) and @is_scored_rightly()
 
-  claim @stage is :revealed(_) and identical(@night, old @night)
+  claim @stage is :revealed and identical(@night, old @night)
 
-  last_turn = @night.past.size
-  @stage = :revealed(last_turn)
-  told = "\n{review.maps(@night, last_turn)}\n\n{review.alarms(@night)}\n\n{outcome}"
+  @stage = :revealed
+  told = "\n{review.maps(@night, @night.past.size)}\n\n{review.alarms(@night)}\n\n{outcome}"
   edit current = @season else return told
   "{told}\n\n{current.finish_night(@night.ending())}"
 }
@@ -128,7 +128,7 @@ fn Game.give_up(edit self) -> Text {
   proved require @stage is :in_the_dark(_) and @is_scored_rightly()
 
   claim @has_noted(old self, :give_up) and @has_kept_score(old self) and @is_scored_rightly()
-  claim @player == old @player and @stage is :revealed(_) and identical(@night, old @night)
+  claim @player == old @player and @stage is :revealed and identical(@night, old @night)
 
   @note(:give_up)
   @lift_the_dark("You give up the night.")
@@ -192,7 +192,7 @@ fn Game.respond_in_the_dark(edit self, words: [Str], last_choice: Choice?) -> Te
   proved require @stage is :in_the_dark(_) and @night.ending() is none and @is_scored_rightly()
 
   // The dark lifts only when the night has ended, or the player gives it up.
-  claim if @stage is :revealed(_) { @night.ending() is not none or words is ["reveal"] }
+  claim if @stage is :revealed { @night.ending() is not none or words is ["reveal"] }
   claim if @stage is :in_the_dark(_) { @night.ending() is none }
   claim identical(@night.now, old @night.now) or (Game.take_turn called and Night.play called)
   claim Game.take_turn called or identical(@night, old @night)
@@ -211,22 +211,19 @@ fn Game.respond_in_the_dark(edit self, words: [Str], last_choice: Choice?) -> Te
   }
 }
 
-fn Game.respond_in_review(edit self, words: [Str], shown_turn: Int) -> Text {
-  // Nobody goes back into a night that they've seen, and looking at it doesn't change it.
-  claim if old @stage is :revealed(_) { @stage is :revealed(_) }
-  claim identical(@night, old @night)
-
-  last_turn = @night.past.size
+// It only reads the night, so looking back can't change it.
+fn respond_in_review(played: Night, words: [Str], edit replayed_turn: Int?) -> Text {
+  last_turn = played.past.size
   asked = match words {
-    ["log"] => return review.log(@night)
-    [] => if shown_turn == last_turn { 0 } else { shown_turn + 1 }
+    ["log"] => return review.log(played)
+    [] => if replayed_turn is some(turn) and turn < last_turn { turn + 1 } else { 0 }
     [word] => word.to_int()
     else => none
   }
 
   if asked is some(turn) and 0 <= turn <= last_turn {
-    @stage = :revealed(turn)
-    return "\n{review.maps(@night, turn)}"
+    replayed_turn = turn
+    return "\n{review.maps(played, turn)}"
   }
 
   "The night is over. Its turns run from 0, for dusk, to {last_turn}."
@@ -241,7 +238,7 @@ spec fn Session.trust_level(self) -> Int {
 pub spec fn Session.may_begin(self, player: Role) -> Bool {
   game = @game else return true
   current = game.season else return true
-  game.stage is :revealed(_) and player == game.player and current.results.size < 5
+  game.stage is :revealed and player == game.player and current.results.size < 5
 }
 
 // The number of a season's nights that have been scored, or none outside a season.
@@ -298,6 +295,7 @@ pub fn Session.begin(edit self, player: Role) -> Text uses nothing {
 
   opening = game.opening()
   @game = game
+  @replayed_turn = none
   opening
 }
 
@@ -305,8 +303,8 @@ pub fn Session.prompt(self) -> Text uses nothing {
   game = @game else return guide.role_prompt
   match game.stage {
     :in_the_dark(_) => guide.prompt(game.player)
-    :revealed(_) if game.season is some(current) => guide.season_prompt(current.is_over())
-    :revealed(_) => guide.review_prompt
+    :revealed if game.season is some(current) => guide.season_prompt(current.is_over())
+    :revealed => guide.review_prompt
   }
 }
 
@@ -333,9 +331,9 @@ pub fn Session.respond(edit self, line: Str) -> Text uses nothing {
   // The dark lifts only when the night ends or is given up, and falls again only on a new night.
   claim if old @game is some(before) and @game is some(game) {
     match (before.stage, game.stage) {
-      (:in_the_dark(_), :revealed(_)) => game.night.ending() is not none
+      (:in_the_dark(_), :revealed) => game.night.ending() is not none
         or any Game.respond_in_the_dark(_, words, _) returned _ { words is ["reveal"] }
-      (:revealed(_), :in_the_dark(_)) => Session.begin called
+      (:revealed, :in_the_dark(_)) => Session.begin called
       else => true
     }
   }
@@ -350,7 +348,7 @@ pub fn Session.respond(edit self, line: Str) -> Text uses nothing {
   words = lowered.words().list()
   if words is ["help" | "?"] { return guide.help }
   if words is ["quit" | "q"] {
-    @is_over = true
+    @has_quit = true
     return "You slip away into the dark."
   }
 
@@ -363,18 +361,18 @@ pub fn Session.respond(edit self, line: Str) -> Text uses nothing {
     match (words, game.stage) {
       (["score"], _) => return current.score()
       (["rival"], :in_the_dark(_)) => return "The rival's night stays dark until yours is over."
-      (["rival"], :revealed(_)) => return current.rivals_log()
+      (["rival"], :revealed) => return current.rivals_log()
       else => {}
     }
   }
 
   match game.stage {
     :in_the_dark(last_choice) => game.respond_in_the_dark(words, last_choice)
-    :revealed(_) if game.role_for_next_night(words) is some(role) => {
+    :revealed if game.role_for_next_night(words) is some(role) => {
       if game.season is some(current) and current.refusal(role) is some(why) { return why }
       @begin(role)
     }
-    :revealed(shown_turn) => game.respond_in_review(words, shown_turn)
+    :revealed => respond_in_review(game.night, words, edit @replayed_turn)
   }
 }
 

@@ -71,6 +71,12 @@ test "an empty line steps through the night from dusk, and a number jumps" {
   }
 }
 
+test "each night's replay begins at dusk, wherever the last was left" {
+  var session = playing("squid")
+  _ = say(edit session, ["wait", "wait", "reveal", "1", "again", "wait", "wait", "reveal"])
+  expect session.respond("") == "\n{review.maps(night_of(session), 0)}"
+}
+
 test "the next night is a new sea, in any role, and the squid remembers" {
   var session = playing("jellyfish")
   first_sea = night_of(session).now.truth.plankton

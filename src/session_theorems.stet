@@ -88,7 +88,7 @@ spec fn are_in_step(a: Session, b: Session) -> Bool {
     and x.season == y.season
     and x.player == y.player
     and identical(x.night, y.night)
-    and (x.stage == y.stage or (x.stage is :revealed(_) and y.stage is :revealed(_)))
+    and x.stage == y.stage
 }
 
 // Resuming loses nothing. A line either leaves a season as it was, or adds one move to its history.
