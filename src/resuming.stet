@@ -3,13 +3,14 @@ part of session
 
 // Makes a move of a season again, and returns what it showed, or none if it can't be made now.
 fn Session.redo(edit self, move: Move) -> Text? {
-  edit game = @game else return none
-  match (game.stage, move) {
-    (:in_the_dark(_), :turn(:order(order))) if ruling(order, game.mind()) is :refused(_) => none
-    (:in_the_dark(_), :turn(choice)) => game.take_turn(choice)
-    (:in_the_dark(_), :give_up) => game.give_up()
-    (:revealed, :next_night) if game.season is some(current) and not current.is_over() =>
-      @begin(game.player)
+  edit nights = @series else return none
+  match (nights.game.stage, move) {
+    (:in_the_dark(_), :turn(choice)) => nights.take_turn(choice) catch Refused { .. } {
+      return none
+    }
+    (:in_the_dark(_), :give_up) => nights.give_up()
+    (:revealed, :next_night) if nights.season is some(current) and not current.is_over() =>
+      @begin(nights.game.player)
     else => none
   }
 }
@@ -22,8 +23,8 @@ pub fn resume(history: History) -> (Session, Text)? uses nothing {
   for move in history.moves { shown = try resumed.redo(move) }
 
   // An opening already says which night it is.
-  if history.moves.last() is some(:turn(_) | :give_up) and resumed.game is some(game) {
-    shown = "{game.heading()}{shown}"
+  if history.moves.last() is some(:turn(_) | :give_up) and resumed.series is some(nights) {
+    shown = "{nights.heading()}{shown}"
   }
 
   (resumed, shown)

@@ -1,3 +1,4 @@
+import random
 import ./helpers { resumed, say }
 
 test "a resumed season shows the latest screen, and Enter repeats the last order" {
@@ -53,7 +54,7 @@ test "a season that's stopped at any line answers as one that never was" {
   lines = Typed.all.map(typed => typed.line) + ["auto", "auto", "", "", "reveal", "again"]
   var lines_left = 10  // These are typed once the season is over.
   while lines_left > 0 {
-    if steady.game?.season is some(current) and current.is_over() { lines_left -= 1 }
+    if steady.series?.season is some(current) and current.is_over() { lines_left -= 1 }
     line = rng.choice(lines) else panic("there are lines")
     before = steady.history() else panic("it's a season")
     answer = steady.respond(line)
@@ -72,7 +73,9 @@ test "a season that's stopped at any line answers as one that never was" {
     stops += 1
 
     // The replay starts over, so that Enter shows dusk.
-    if steady.game?.stage is some(:revealed) { _ = steady.respond("{night_of(steady).past.size}") }
+    if steady.series?.game.stage is some(:revealed) {
+      _ = steady.respond("{night_of(steady).past.size}")
+    }
   }
 
   expect stops >= 8

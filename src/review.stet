@@ -105,3 +105,8 @@ pub fn alarms(night: Night) -> Text {
   change = if held.level == first { "stayed at" } else { "went from {first} to" }
   "{lines.join("\n")}\nThe squid's trust {change} {held.level} out of {trust.highest}."
 }
+
+// What's shown as the dark lifts.
+pub fn summary(night: Night, last_words: Str) -> Text {
+  "\n{maps(night, night.past.size)}\n\n{alarms(night)}\n\n{last_words}"
+}

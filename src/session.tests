@@ -1,8 +1,10 @@
+import random
 import ./helpers { playing, say }
+import ./trust
 
 pub fn night_of(played: Session) -> read Night {
-  game = played.game else panic("no night has begun")
-  game.night
+  nights = played.series else panic("no night has begun")
+  nights.game.night
 }
 
 test "a role is chosen by its name or its letter, in any case" {
@@ -164,11 +166,7 @@ test "all that's printed in the dark is the same in two seas that feel the same"
   var turns = 0
   for seed in 0..20 {
     var rng = random.new(seed), a = playing(role.name, seed)
-    var b = Session {
-      ..a,
-      game: Game { player: role, night: night.twin_for(night_of(a), role, edit rng) },
-    }
-
+    var b = Session { ..a, series: series.twin_of(a.series else panic("it has begun"), edit rng) }
     for _ in 0..60 {
       typed = rng.choice(Typed.all) else panic("there are lines")
       if typed == :reveal { continue }

@@ -3,12 +3,12 @@ part of session
 
 // Two games in the dark that the player can't tell apart. The seas and the other minds may differ,
 // and so may a season's seed, and with it all the rival's nights that haven't been scored.
-spec fn are_alike(a: Game, b: Game) -> Bool {
-  a.player == b.player
+spec fn are_alike(a: Series, b: Series) -> Bool {
+  a.game.player == b.game.player
     and a.season?.results == b.season?.results
-    and a.stage is :in_the_dark(_)
-    and a.stage == b.stage
-    and night.are_alike_for(a.player, a.night, b.night)
+    and a.game.stage is :in_the_dark(_)
+    and a.game.stage == b.game.stage
+    and night.are_alike_for(a.game.player, a.game.night, b.game.night)
 }
 
 spec fn feel_the_same_in_the_dark(a: Game, b: Game) -> Bool {
@@ -25,31 +25,39 @@ pub fn the_player_is_told_only_what_they_sense(
   edit b: Session,
   line: Str,
 ) -> ProofOnly<Bool> {
-  proved require a.game is some(x) and b.game is some(y) and are_alike(x, y)
+  proved require a.series is some(x) and b.series is some(y) and are_alike(x, y)
 
   claim result
 
-  spec turn = if a.game is some(first) { first.night.past.size } else { 0 }
+  spec turn = if a.series is some(first) { first.game.night.past.size } else { 0 }
   reply_in_a = a.respond(line)
   reply_in_b = b.respond(line)
   prompt_in_a = a.prompt()
   prompt_in_b = b.prompt()
-  prove a.game is some(x) and turn <= x.night.past.size <= turn + 1
-  prove b.game is some(y) and turn <= y.night.past.size <= turn + 1
-  prove a.game is some(x) and b.game is some(y) and x.night.past.size == y.night.past.size
-  prove a.game is some(x)
-    and b.game is some(y)
-    and if feel_the_same_in_the_dark(x, y) { are_alike(x, y) }
+  prove a.series is some(x) and turn <= x.game.night.past.size <= turn + 1
+  prove b.series is some(y) and turn <= y.game.night.past.size <= turn + 1
+  prove a.series is some(x)
+    and b.series is some(y)
+    and x.game.night.past.size == y.game.night.past.size
+  prove a.series is some(x)
+    and b.series is some(y)
+    and if feel_the_same_in_the_dark(x.game, y.game) { are_alike(x, y) }
   proof_only(
-    a.game is some(x)
-      and b.game is some(y)
-      and x.night.past.size == y.night.past.size
-      and (x.night.past.size == turn
-        or x.night.now.actions.of(x.player) == y.night.now.actions.of(y.player))
-      and if feel_the_same_in_the_dark(x, y) {
+    a.series is some(x)
+      and b.series is some(y)
+      and x.game.night.past.size == y.game.night.past.size
+      and (x.game.night.past.size == turn
+        or x.game.night.now.actions.of(x.game.player) == y.game.night.now.actions.of(y.game.player))
+      and if feel_the_same_in_the_dark(x.game, y.game) {
         reply_in_a == reply_in_b and prompt_in_a == prompt_in_b and are_alike(x, y)
       }
   )
+}
+
+// The number of a season's nights that have been scored, or none outside a season.
+spec fn Session.nights_scored(self) -> Int? {
+  nights = @series else return if @is_season { 0 } else { none }
+  nights.season?.results.size
 }
 
 // Two nights that feel the same at dusk open with the same text, whatever came before, as long as
@@ -69,26 +77,19 @@ pub fn the_opening_tells_only_what_is_sensed(
   prompt_in_a = a.prompt()
   prompt_in_b = b.prompt()
   proof_only(
-    a.game is some(x)
-      and b.game is some(y)
-      and if night.feel_the_same(player, x.night, y.night) {
+    a.series is some(x)
+      and b.series is some(y)
+      and if night.feel_the_same(player, x.game.night, y.game.night) {
         opening_in_a == opening_in_b
           and prompt_in_a == prompt_in_b
-          and identical(x.mind(), y.mind())
+          and identical(x.game.mind(), y.game.mind())
       }
   )
 }
 
 // Two sessions in the same season, which differ at most in the turn that a replay has reached.
 spec fn are_in_step(a: Session, b: Session) -> Bool {
-  a.game is some(x)
-    and b.game is some(y)
-    and identical(a.rng, b.rng)
-    and x.season is not none
-    and x.season == y.season
-    and x.player == y.player
-    and identical(x.night, y.night)
-    and x.stage == y.stage
+  a.series is some(x) and b.series is some(y) and x.season is not none and identical(x, y)
 }
 
 // Resuming loses nothing. A line either leaves a season as it was, or adds one move to its history.
@@ -117,15 +118,15 @@ pub fn a_history_has_all_that_happened(
   prove if move is :turn(_) { shown == answer and are_in_step(live, resumed) }
   prove if move is :next_night { live.trust_level() == resumed.trust_level() }
   prove if move is :next_night {
-    live.game?.night.now.truth.bites == resumed.game?.night.now.truth.bites
+    live.series?.game.night.now.truth.bites == resumed.series?.game.night.now.truth.bites
   }
 
-  prove if move is :next_night { identical(live.rng, resumed.rng) }
+  prove if move is :next_night { identical(live.series?.rng, resumed.series?.rng) }
   prove if move is :next_night {
-    live.game is some(x) and resumed.game is some(y) and identical(x.night, y.night)
+    live.series is some(x) and resumed.series is some(y) and identical(x.game.night, y.game.night)
   }
 
-  prove if move is :next_night { live.game?.season == resumed.game?.season }
+  prove if move is :next_night { live.series?.season == resumed.series?.season }
   prove if move is :next_night { are_in_step(live, resumed) }
   prove if move is :next_night { shown == answer }
   proof_only(
