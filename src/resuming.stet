@@ -4,13 +4,13 @@ part of session
 // Makes a move of a season again, and returns what it showed, or none if it can't be made now.
 fn Session.redo(edit self, move: Move) -> Text? {
   edit nights = @series else return none
+  player = nights.game.player
   match (nights.game.stage, move) {
     (:in_the_dark(_), :turn(choice)) => nights.take_turn(choice) catch Refused { .. } {
       return none
     }
     (:in_the_dark(_), :give_up) => nights.give_up()
-    (:revealed, :next_night) if nights.season is some(current) and not current.is_over() =>
-      @begin(nights.game.player)
+    (_, :next_night) if nights.next_night_refusal(player) is none => @begin(player)
     else => none
   }
 }

@@ -35,12 +35,6 @@ pub fn Season.note(edit self, move: Move) { @history.moves.push(move) }
 
 pub fn Season.is_over(self) -> Bool { @results.size == nights_per_season }
 
-// Why the player can't start the next night in this role.
-pub fn Season.refusal(self, role: Role) -> Text? {
-  if @is_over() { return "The season is over. There are no more nights." }
-  if role != @history.role { "You're the {@history.role.name} for the whole season." } else { none }
-}
-
 pub fn Season.score(self) -> Text { score.report(@history.role, @results) }
 
 // Scores the night that has just ended or been given up, and returns the lines that follow it. The

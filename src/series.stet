@@ -76,6 +76,20 @@ pub spec fn Series.may_go_on(self, player: Role) -> Bool {
   @game.stage is :revealed and player == @game.player and current.results.size < 5
 }
 
+// Why the next night can't start in this role, whether the player asks for it or a saved move does.
+pub fn Series.next_night_refusal(self, player: Role) -> Text? {
+  claim (result is none) == @may_go_on(player)
+
+  current = @season else return none
+  if @game.stage is :in_the_dark(_) { return "This night isn't over yet." }
+  if current.is_over() { return "The season is over. There are no more nights." }
+  if player != @game.player {
+    return "You're the {@game.player.name} for the whole season."
+  }
+
+  none
+}
+
 // The series at its next dusk.
 pub fn Series.next(self, player: Role) -> Series {
   proved require @may_go_on(player)

@@ -72,8 +72,9 @@ fn parse_role(word: Str) -> Role? {
   Role.all.first_where(role => word == role.name or word == role.letter.lower_ascii())
 }
 
-// In a season, a lone letter is likelier to be a guess at `score` or `help` than a role.
-fn role_for_next_night(nights: Series, words: [Str]) -> Role? {
+// The role in which these words ask for another night, if they do. In a season, a lone letter is
+// likelier to be a guess at `score` or `help` than a role.
+fn role_asked_for(nights: Series, words: [Str]) -> Role? {
   match words {
     ["again"] => nights.game.player
     [word] if nights.season is not none => Role.all.first_where(role => word == role.name)
@@ -190,10 +191,8 @@ pub fn Session.respond(edit self, line: Str) -> Text uses nothing {
 
   match nights.game.stage {
     :in_the_dark(last_choice) => respond_in_the_dark(edit nights, words, last_choice)
-    :revealed if role_for_next_night(nights, words) is some(role) => {
-      if nights.season is some(current) and current.refusal(role) is some(why) { return why }
-      @begin(role)
-    }
+    :revealed if role_asked_for(nights, words) is some(role) =>
+      nights.next_night_refusal(role) else @begin(role)
     :revealed => respond_in_review(nights.game.night, words, edit @replayed_turn)
   }
 }
