@@ -30,6 +30,9 @@ pub fn the_player_is_told_only_what_they_sense(
   claim result
 
   spec turn = if a.series is some(first) { first.game.night.past.size } else { 0 }
+
+  // The player knows the turn, so both games are at the same one.
+  prove b.series is some(y) and y.game.night.past.size == turn
   reply_in_a = a.respond(line)
   reply_in_b = b.respond(line)
   prompt_in_a = a.prompt()
@@ -76,6 +79,17 @@ pub fn the_opening_tells_only_what_is_sensed(
   opening_in_b = b.begin(player)
   prompt_in_a = a.prompt()
   prompt_in_b = b.prompt()
+
+  // Both have the same heading, and the same mind if they feel the same. The text is made of those.
+  prove a.series is some(x)
+    and b.series is some(y)
+    and x.season?.results.size == y.season?.results.size
+  prove a.series is some(x)
+    and b.series is some(y)
+    and if night.feel_the_same(player, x.game.night, y.game.night) {
+      identical(x.game.mind(), y.game.mind())
+    }
+
   proof_only(
     a.series is some(x)
       and b.series is some(y)
@@ -107,28 +121,31 @@ pub fn a_history_has_all_that_happened(
   before = live.history() else return proof_only(false)
   answer = live.respond(line)
   after = live.history() else return proof_only(false)
+
+  // A line that isn't a move, such as a refused order or a look at the replay, changes nothing.
   prove if after == before { are_in_step(live, resumed) }
   if after == before { return proof_only(are_in_step(live, resumed)) }
 
+  // Any other adds one move, and leaves the earlier ones alone.
   prove after.moves.size == before.moves.size + 1
   move = after.moves.last() else return proof_only(false)
   prove after.moves == before.moves + [move]
+
+  // If that was a new night, the line did just what `redo` claims to do.
+  prove if move is :next_night {
+    old live.series is some(x)
+      and x.may_go_on(x.game.player)
+      and live.series is some(y)
+      and identical(y, x.next(x.game.player))
+      and answer == y.opening()
+  }
+
   shown = resumed.redo(move)
+
+  // Each kind of move is compared by itself, which keeps the search small.
+  prove if move is :next_night { shown == answer and are_in_step(live, resumed) }
   prove if move is :give_up { shown == answer and are_in_step(live, resumed) }
   prove if move is :turn(_) { shown == answer and are_in_step(live, resumed) }
-  prove if move is :next_night { live.trust_level() == resumed.trust_level() }
-  prove if move is :next_night {
-    live.series?.game.night.now.truth.bites == resumed.series?.game.night.now.truth.bites
-  }
-
-  prove if move is :next_night { identical(live.series?.rng, resumed.series?.rng) }
-  prove if move is :next_night {
-    live.series is some(x) and resumed.series is some(y) and identical(x.game.night, y.game.night)
-  }
-
-  prove if move is :next_night { live.series?.season == resumed.series?.season }
-  prove if move is :next_night { are_in_step(live, resumed) }
-  prove if move is :next_night { shown == answer }
   proof_only(
     after.moves == before.moves + [move] and shown == answer and are_in_step(live, resumed)
   )
