@@ -31,7 +31,6 @@ The game's `help` gives the numbers for moving and sensing.
 - Only where a move ends matters. Creatures can pass each other, and share a cell.
 - Bites don't heal during a night. A jellyfish that has just been bitten can swim or flash, but can't
   graze. Wounds from the night before don't stop it from grazing.
-- When the squid eats the hunter, the jellyfish wins too.
 - If endings coincide, the squid's catch comes first, then the fatal bite, a full jellyfish and dawn.
 - An order that's refused or not understood costs no turn, and isn't the one that Enter repeats.
 - `quit` or the end of input leaves at once, with exit code 0, and reveals nothing.

@@ -8,6 +8,13 @@ import server/scenarios {
 
 fn with_game(scene: fn()) { scenarios.run(main, autostart: false, scene) }
 
+// The answers to these lines, after what's shown at the start.
+fn answers(command: Str, lines: [Str], prompt: Str) -> List<Text> {
+  result = run_command(command, input: lines.map(line => "{line}\n").join(""))
+  expect result.exit_code == 0 and result.stderr == ""
+  result.stdout.split_text("\n{prompt}\n").map(part => "{part}")
+}
+
 // Waits until the window asks for a line or exits, and returns what it has printed from `start` on.
 fn printed_until_it_stops(window: HostProcess, start: Int) -> Text {
   expect becomes_true(1s, () => window.stdout()[start..].contains("?") or window.exit_code() == 2)
@@ -78,6 +85,20 @@ test "the program prints what the session says, and nothing more" with scenarios
   })
 }
 
+const readme: [u8] = embed "../README.md"
+
+test "the README's first night runs as shown" with scenarios {
+  with_game(() => {
+    lines = ["g", "g", "u", "u", "r", "f", "auto"] + List.filled(11, "")
+    told = answers("jellyfish --seed 16", lines, guide.prompt(:jellyfish))
+    indented = told[6].lines().map(line => if line == "" { "" } else { "    {line}" }).join("\n")
+    expect readme.contains(
+      "This is what you then see:\n{indented}\n    {guide.prompt(:jellyfish)}\n"
+    )
+    expect told[lines.size].ends_with("the jellyfish is safe.\nYou win!\n{guide.review_prompt}\n")
+  })
+}
+
 test "a wrong command line is refused" with scenarios {
   with_game(() => { expect run_command(each("whale", "--seed x")).exit_code == 2 })
 }
@@ -132,13 +153,6 @@ test "a season that's killed resumes at its latest screen" with scenarios {
     )
     expect resumed.contains("A ripple passes through you.")
   })
-}
-
-// The answers to these lines, after what's shown at the start.
-fn answers(command: Str, lines: [Str], prompt: Str) -> List<Text> {
-  result = run_command(command, input: lines.map(line => "{line}\n").join(""))
-  expect result.exit_code == 0 and result.stderr == ""
-  result.stdout.split_text("\n{prompt}\n").map(part => "{part}")
 }
 
 test "every kind of move is saved as the same bytes as ever, which resume" with scenarios {
